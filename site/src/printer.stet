@@ -1,0 +1,84 @@
+// How a printer lays walls. A print depends on nothing but the faults and the walls, so the same
+// path from a reset always comes out the same way.
+import ./faults { Faults }
+import ./walls { Wall }
+
+// A motor keeps all its steps for this many squares of a run.
+pub const safe_run = 4
+
+// How a wall differs from its plan, in steps. `extra` is negative if the wall is short, and `drift`
+// is how far its end has strayed to the east.
+pub data Flaw { extra: Int = 0, drift: Int = 0 }
+
+// A place on the ground, in steps from where the nozzle was reset.
+pub data Spot { x: Int = 0, y: Int = 0 }
+
+// Whether the motor that lays `wall` last ran the other way. A reset takes up the slack, so a
+// motor's first run is never a reversal.
+pub fn is_reversal(earlier: [Wall], wall: Wall) -> Bool {
+  last = earlier.last_where(other => other.heading.axis == wall.heading.axis) else return false
+  last.heading != wall.heading
+}
+
+pub fn flaw(faults: Faults, wall: Wall, reverses: Bool) -> Flaw {
+  // A sound printer follows the plan.
+  claim if faults == (Faults {}) { result == Flaw {} }
+
+  // However bad the printer is, a wall never vanishes or runs backward.
+  claim wall.steps() + result.extra > 0
+
+  (slack, slip) = match wall.heading.axis {
+    :across => (faults.slack_across, faults.slip_across)
+    :along => (faults.slack_along, faults.slip_along)
+  }
+
+  lost_to_slack = if reverses { Int(slack) } else { 0 }
+  lost_to_slip = slip * max(wall.squares - safe_run, 0)
+  Flaw {
+    extra: faults.gearing * wall.squares - lost_to_slack - lost_to_slip,
+    drift: faults.skew * wall.squares * wall.heading.dy,
+  }
+}
+
+// Resets the printer, lays the walls in order, and returns the flaw in each.
+pub fn print(faults: Faults, walls: [Wall]) -> List<Flaw> {
+  claim result.size == walls.size
+  claim every i, wall in walls {
+    result[i] == flaw(faults, wall, is_reversal(walls[..i], wall))
+  }
+
+  List.filled_by(walls.size, i => flaw(faults, walls[i], is_reversal(walls[..i], walls[i])))
+}
+
+// The same, with corrections. The controller works out the flaw that the dials predict for each
+// wall, and tells the motors to make up for it.
+pub fn print_corrected(faults: Faults, dials: Faults, walls: [Wall]) -> List<Flaw> {
+  claim result.size == walls.size
+
+  // The right corrections make any path come out true.
+  claim if dials == faults {
+    every left in result { left == Flaw {} }
+  }
+
+  (real, predicted) = (print(faults, walls), print(dials, walls))
+  List.filled_by(walls.size, i => Flaw {
+    extra: real[i].extra - predicted[i].extra,
+    drift: real[i].drift - predicted[i].drift,
+  })
+}
+
+// Where the nozzle is at the start, and at the end of each wall.
+pub fn corners(walls: [Wall], flaws: [Flaw]) -> List<Spot> {
+  require flaws.size == walls.size
+
+  var spot = Spot {}
+  var spots: List<Spot> = [spot]
+  for i, wall in walls {
+    laid = wall.steps() + flaws[i].extra
+    spot.x += wall.heading.dx * laid + flaws[i].drift
+    spot.y += wall.heading.dy * laid
+    spots.push(spot)
+  }
+
+  spots
+}
