@@ -1,0 +1,88 @@
+// The six jobs, and the faults that each one's printer may have.
+import json { Json }
+import random
+import ./faults { Fault, Faults }
+import ./printer
+import ./shapes { Shape, shape_for }
+import ./walls
+
+// `budget` is the concrete for tests, and `par` is what an expert needs. Both are in squares.
+pub table Job | title: Str         | fault_count: Int | budget: Int | par: Int {
+  shed        | "The Potting Shed" | 1                | 30          | 4
+  lodge       | "Skew-Whiff Lodge" | 2                | 24          | 3
+  barn        | "The Long Barn"    | 2                | 24          | 7
+  corner      | "Windy Corner"     | 2                | 28          | 10
+  mill        | "Miller’s Rest"    | 3                | 28          | 4
+  manor       | "Seasick Manor"    | 5                | 40          | 12
+}
+
+Job is Json
+
+pub table Job.suspects(self, fault: Fault) -> Bool {
+  :shed   | :slack_across or :slack_along        => true
+  :lodge  | :slack_across or :skew               => true
+  :barn   | :slack_across or :slip_across        => true
+  :corner | :skew or :slip_across or :slip_along => true
+  :mill   | :slack_across or :slack_along or :skew or :gearing => true
+  :manor  | _                                    => true
+  _       | _                                    => false
+}
+
+pub fn Job.suspect_list(self) -> List<Fault> { Fault.all.filter(fault => @suspects(fault)) }
+
+// Whether the job's kit of test shapes includes this one.
+pub fn Job.offers(self, shape: Shape) -> Bool {
+  Fault.all.any(fault => @suspects(fault) and shape_for(fault) == shape)
+}
+
+pub fn Job.kit(self) -> List<Shape> { Shape.all.filter(shape => @offers(shape)) }
+
+// Whether every part that isn't a suspect is sound.
+pub fn Job.covers(self, faults: Faults) -> Bool {
+  Fault.all.all(fault => @suspects(fault) or faults.size(fault) == 0)
+}
+
+// Whether the job's printer could have these faults.
+pub fn Job.allows(self, faults: Faults) -> Bool {
+  @covers(faults) and faults.present().size == @fault_count
+}
+
+// The program combines only faults that its built-in shapes can tell apart. If two of a job's
+// printers lay every shape in its kit alike, they're the same printer.
+pub proof fn kit_tells_apart(job: Job, one: Faults, other: Faults) {
+  require job.covers(one) and job.covers(other)
+  require every shape in job.kit() {
+    printer.print(one, shape.walls()) == printer.print(other, shape.walls())
+  }
+
+  claim one == other
+}
+
+// There's always enough concrete to print the whole kit.
+claim every job: Job {
+  job.kit().sum(shape => walls.length(shape.walls())) <= job.budget
+}
+
+// Every printer that the job could have.
+pub fn Job.printers(self) -> List<Faults> {
+  var found: List<Faults> = [Faults {}]
+  for fault in @suspect_list() { found = found.flat_map(faults => each_size(faults, fault)) }
+  found.filter(faults => @allows(faults))
+}
+
+fn each_size(faults: Faults, fault: Fault) -> List<Faults> {
+  List.filled_by(fault.most - fault.least + 1, i => {
+    var varied = faults
+    varied.set(fault, fault.least + i)
+    varied
+  })
+}
+
+pub fn Job.pick_printer(self, seed: Int) -> Faults {
+  claim @allows(result)
+
+  var rng = random.new(seed)
+  rng.choice(@printers()) else panic("every job has a printer")
+}
+
+pub fn Job.next(self) -> Job? { Job.all.get(Int(self) + 1) }
