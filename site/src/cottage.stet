@@ -1,0 +1,140 @@
+// The cottage that each job ends with, and how it comes out of the printer.
+import ./faults { Faults }
+import ./jobs { Job }
+import ./printer { Flaw, Spot }
+import ./walls { Wall }
+
+// A cottage is a rectangle with a porch cut out of its south-east corner. The sizes are in squares.
+// The porch splits the south and east sides into shorter runs than the sides opposite, so a motor
+// that slips loses more steps one way than the other, and the walls lean.
+pub data Design {
+  width: Int where 6 <= it <= 9,
+  depth: Int where 5 <= it <= 6,
+  porch_width: Int where 2 <= it <= 3,
+  courses: Int where 12 <= it <= 20,
+}
+
+pub const porch_depth = 2
+
+pub table design_for(job: Job) -> Design {
+  :shed   => Design { width: 6, depth: 5, porch_width: 3, courses: 12 }
+  :lodge  => Design { width: 7, depth: 6, porch_width: 3, courses: 14 }
+  :barn   => Design { width: 9, depth: 5, porch_width: 2, courses: 13 }
+  :corner => Design { width: 6, depth: 6, porch_width: 2, courses: 16 }
+  :mill   => Design { width: 6, depth: 5, porch_width: 2, courses: 19 }
+  :manor  => Design { width: 9, depth: 6, porch_width: 2, courses: 20 }
+}
+
+// The six walls, counterclockwise from the south-west corner.
+pub fn Design.outline(self) -> List<Wall> {
+  [
+    Wall(:east, @width - @porch_width),
+    Wall(:north, porch_depth),
+    Wall(:east, @porch_width),
+    Wall(:north, @depth - porch_depth),
+    Wall(:west, @width),
+    Wall(:south, @depth),
+  ]
+}
+
+// The nozzle changes direction every few courses, to keep its hose from twisting.
+pub fn is_clockwise(course: Int) -> Bool { (course + 2) / 4 % 2 == 1 }
+
+// On every other course, it runs dry for a square past each corner and comes back, to wipe itself.
+fn wipes(course: Int) -> Bool { course % 2 == 1 }
+
+fn Design.course_moves(self, course: Int) -> List<Wall> {
+  lap = if is_clockwise(course) {
+    @outline().reversed().map(wall => Wall(wall.heading.opposite(), wall.squares))
+  } else {
+    @outline()
+  }
+
+  if not wipes(course) { return lap }
+  lap.flat_map(wall => [Wall(wall.heading, wall.squares + 1), Wall(wall.heading.opposite(), 1)])
+}
+
+// The whole cottage is one path, with no reset between its courses, so the flaws pile up.
+fn Design.moves(self) -> List<Wall> {
+  claim shows_every_fault(result)
+
+  var moves = @course_moves(0) + @course_moves(1)
+  for course in 2..@courses {
+    invariant shows_every_fault(moves)
+
+    moves.append(@course_moves(course))
+  }
+
+  moves
+}
+
+// A cottage begins with a short run that shows the gear and the skew, a long run of each motor,
+// and a short reversal of each.
+spec fn shows_every_fault(moves: [Wall]) -> Bool {
+  moves.size >= 10
+    and moves[1] == Wall(:north, 2)
+    and moves[4].heading == :west
+    and moves[4].squares > printer.safe_run
+    and moves[5].heading == :south
+    and moves[5].squares > printer.safe_run
+    and moves[6].heading == :east
+    and moves[7] == Wall(:west, 1)
+    and moves[8].heading == :north
+    and moves[9] == Wall(:south, 1)
+    and moves[0].heading == :east
+}
+
+proof fn only_right_dials_fit(moves: [Wall], faults: Faults, dials: Faults) {
+  require shows_every_fault(moves)
+  require every i in 0..10 {
+    printer.print(faults, moves)[i] == printer.print(dials, moves)[i]
+  }
+
+  claim dials == faults
+}
+
+// One layer of concrete. Its seven corners go counterclockwise from the south-west, whichever way
+// it was laid, and the last meets the first if the course is true.
+pub data Course { corners: List<Spot> }
+
+pub data Cottage { design: Design, courses: List<Course>, is_true: Bool }
+
+pub fn build(design: Design, faults: Faults, dials: Faults) -> Cottage {
+  // No wrong dial gets past the inspector, even if another wrong dial hides it on some walls.
+  claim result.is_true == (dials == faults)
+
+  moves = design.moves()
+  flaws = printer.print_corrected(faults, dials, moves)
+  is_true = flaws.all(flaw => flaw == Flaw {})
+  proof if is_true { only_right_dials_fit(moves, faults, dials) }
+  Cottage { design, courses: into_courses(printer.corners(moves, flaws), design.courses), is_true }
+}
+
+fn into_courses(spots: [Spot], count: Int) -> List<Course> {
+  var courses = List<Course>(), first = 0
+  for course in 0..count {
+    moves_a_wall = if wipes(course) { 2 } else { 1 }
+    var corners = List.filled_by(7, i => spots[first + i * moves_a_wall])
+    if is_clockwise(course) { corners.reverse() }
+    courses.push(Course { corners })
+    first += 6 * moves_a_wall
+  }
+
+  courses
+}
+
+// The furthest that any corner is from its place in the plan, east or north, in steps.
+pub fn Cottage.worst_error(self) -> Int {
+  plan = @design.corners()
+  var worst = 0
+  for course in @courses {
+    for i, corner in course.corners {
+      worst = max(worst, max((corner.x - plan[i].x).abs(), (corner.y - plan[i].y).abs()))
+    }
+  }
+
+  worst
+}
+
+// Where the plan puts each course's corners.
+pub fn Design.corners(self) -> List<Spot> { printer.corners(@outline(), List.filled(6, Flaw {})) }
