@@ -1,0 +1,102 @@
+// One attempt at a job: a printer with hidden faults, the tests that were paid for, and the dials.
+import json { Json }
+import ./cottage { Cottage }
+import ./faults { Fault, Faults }
+import ./jobs { Job }
+import ./printer { Flaw }
+import ./route { Route }
+
+pub type Refusal = nothing_drawn | too_long | finished
+
+// `faults` is private, so the page learns about it only from a paid test or a printed cottage.
+// `attempts` has the dials that each cottage was printed with.
+pub type Visit {
+  pub readonly job: Job,
+  faults: Faults,
+  pub readonly concrete: Int,
+  pub readonly tests: List<Route>,
+  pub readonly dials: Faults,
+  pub readonly attempts: List<Faults>,
+}
+  claim @job.allows(@faults)
+  // Every test has been paid for by its length, and never on credit.
+  claim @concrete == @job.budget - @tests.sum(test => test.length())
+  claim @concrete >= 0
+
+pub Visit is Json
+
+pub fn Visit.new(job: Job, faults: Faults) -> Visit {
+  require job.allows(faults)
+
+  Visit { job, faults, concrete: job.budget, tests: [], dials: Faults {}, attempts: [] }
+}
+
+pub fn Visit.is_finished(self) -> Bool { @attempts.last() == @faults }
+
+pub fn Visit.spent(self) -> Int { @job.budget - @concrete }
+
+pub fn Visit.refusal(self, route: Route) -> Refusal? {
+  if @is_finished() { return :finished }
+  if route.length() == 0 { return :nothing_drawn }
+  if route.length() > @concrete { return :too_long }
+  none
+}
+
+// Charges for a test. Only after that can `flaws` say how it printed.
+pub fn Visit.buy_test(edit self, route: Route) -> Bool {
+  claim result == (not old @is_finished() and 1 <= route.length() <= old @concrete)
+  claim result or identical(self, old self)
+  claim if result {
+    @concrete == old @concrete - route.length() and @tests == old @tests + [route]
+  }
+
+  claim @faults == old @faults and @dials == old @dials and @attempts == old @attempts
+
+  if @refusal(route) is not none { return false }
+  @concrete -= route.length()
+  @tests.push(route)
+  true
+}
+
+// A test is printed from a reset, with the corrections off.
+pub fn Visit.flaws(self, test: Size) -> List<Flaw> {
+  require test < @tests.size
+
+  printer.print(@faults, @tests[test].walls())
+}
+
+// The same path prints the same way, whatever has been tested, dialed or built in between.
+pub proof fn tests_repeat(before: Visit, after: Visit, first: Size, second: Size) {
+  require after.faults == before.faults
+  require first < before.tests.size and second < after.tests.size
+  require before.tests[first].walls() == after.tests[second].walls()
+  claim before.flaws(first) == after.flaws(second)
+}
+
+pub fn Visit.turn_dial(edit self, fault: Fault, size: Int) {
+  claim identical(self, Visit { ..old self, dials: @dials })
+
+  if @is_finished() or not @job.suspects(fault) or not fault.allows(size) { return }
+  @dials.set(fault, size)
+}
+
+pub fn Visit.print_cottage(edit self) {
+  claim identical(self, Visit { ..old self, attempts: @attempts })
+  claim @is_finished() == (old @is_finished() or @dials == @faults)
+
+  if not @is_finished() { @attempts.push(@dials) }
+}
+
+pub fn Visit.latest_cottage(self) -> Cottage? {
+  claim (result is none) == @attempts.is_empty()
+  claim if result is some(built) { built.is_true == @is_finished() }
+
+  cottage.build(cottage.design_for(@job), @faults, try @attempts.last())
+}
+
+// The dials that were wrong for the latest cottage. The inspector names them, but not their sizes,
+// so that a player who has run out of concrete can still finish.
+pub fn Visit.wrong_dials(self) -> List<Fault> {
+  dialed = @attempts.last() else return []
+  Fault.all.filter(fault => dialed.size(fault) != @faults.size(fault))
+}
