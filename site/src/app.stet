@@ -11,7 +11,7 @@ view Page() {
   <main class="flow">
     <h1>"The Crooked House Printer"</h1>
     <Picture
-      sketch={site.draw(@built, Dot(760.0, 520.0))}
+      sketch={site.draw(:manor, @built, Dot(760.0, 520.0))}
       role="img"
       aria-label="A crooked cottage"
       style.width="100%"

@@ -48,7 +48,11 @@ fn paint_mark(pen: CanvasRenderingContext2D, mark: Mark) {
       if dash > 0.0 { pen.set_line_dash([]) }
     }
     :oval(center, radius, color) => {
-      pen.ellipse(center.x, center.y, radius.x, radius.y, 0, 0, tau)
+      pen.save()
+      pen.translate(center.x, center.y)
+      pen.scale(radius.x, radius.y)
+      pen.arc(0, 0, 1, 0, tau)
+      pen.restore()
       fill(pen, color)
     }
     :tag(text, center, height, color, background) => {
