@@ -1,0 +1,89 @@
+// The first screen: a printer at work, and a lane of cottages that straighten as they're mended.
+import ./game
+import ./picture { Picture }
+import ./playback
+import ./stars { Stars }
+import ./words
+import ../pictures/site
+import ../pictures/sketch { Dot }
+import ../rules/cottage
+import ../rules/faults { Faults }
+import ../rules/jobs { Job }
+
+// These are only for show. A job's real faults are drawn when it starts.
+table sample_faults(job: Job) -> Faults {
+  :shed   => Faults { slack_across: 5 }
+  :lodge  => Faults { slack_across: 3, skew: 2 }
+  :barn   => Faults { slack_across: 1, slip_across: 2 }
+  :corner => Faults { slip_across: 2, slip_along: 1 }
+  :mill   => Faults { slack_across: 4, slack_along: 3, gearing: -1 }
+  :manor  => Faults { slack_across: 2, skew: 1, slip_across: 2, slip_along: 1 }
+}
+
+pub view Lane() {
+  <title>"The Crooked House Printer"</title>
+  <Hero/>
+  <main class="lane">
+    <header>
+      <h2>"Crooked Lane"</h2>
+      <p class="muted">
+        "{Job.all.count(job => is_mended(job))} of {Job.all.size} cottages stand straight"
+      </p>
+    </header>
+    <ol>
+      for job in Job.all { <li><JobCard job={job}/></li> }
+    </ol>
+  </main>
+}
+
+fn is_mended(job: Job) -> Bool { game.so_far.best_stars(job) > 0 }
+
+view Hero() {
+  var done = 1.0
+  live built =
+    cottage.build(cottage.design_for(:corner), Faults { slip_across: 1, slack_along: 1 }, Faults {})
+  live next_job = Job.all.first_where(job => not is_mended(job))
+
+  task print_once { await playback.play(9.0, share => @done = 0.2 + 0.8 * share) }
+
+  <header class="hero">
+    <Picture
+      sketch={site.draw(:lodge, @built, Dot(1500.0, 460.0), done: @done, middle: 0.68)}
+      role="img"
+      aria-label="A giant nozzle prints a cottage whose walls sway from side to side"
+    />
+    <div class="pitch">
+      <h1>"The " <span class="crooked">"Crooked"</span> " House Printer"</h1>
+      <p>
+        "A giant nozzle prints houses layer by layer, and lately they look seasick. "
+        "Draw test paths, read the walls that come out, and find what’s wrong with it."
+      </p>
+      if @next_job is some(job) {
+        <a class="button primary" href="?job={job.name}">"Go to {job.title}"</a>
+      } else {
+        <p>
+          <strong>"The whole lane stands straight. Every job has new faults each time."</strong>
+        </p>
+      }
+    </div>
+  </header>
+}
+
+view JobCard(job: Job) {
+  live faults = if is_mended(job) { Faults {} } else { sample_faults(job) }
+  live built = cottage.build(cottage.design_for(job), @faults, Faults {})
+
+  <a class="job" href="?job={job.name}">
+    <Picture
+      sketch={site.draw(job, @built, Dot(380.0, 250.0))}
+      role="img"
+      aria-label={if @built.is_true { "A straight cottage" } else { "A crooked cottage" }}
+    />
+    <div class="caption">
+      <h3>"{Int(job) + 1}. {job.title}"</h3>
+      <Stars count={game.so_far.best_stars(job)}/>
+      <p>{words.story(job)}</p>
+      <small class="muted">{words.line_up(job)}</small>
+    </div>
+  </a>
+}
