@@ -19,3 +19,26 @@ body { background: none; }
 .stars { display: inline-flex; color: var(--muted-foreground); font-size: 1.15rem; }
 .earned { color: var(--star); }
 .earned svg { fill: #fab82a; }
+
+/* A job's screen */
+
+.workshop { width: min(100% - 2rem, 76rem); margin: 0 auto; padding: 1rem 0 3rem; }
+.workshop > header { display: flex; flex-wrap: wrap; align-items: center; gap: 0.5rem 1rem; margin-bottom: 1rem; }
+.workshop hgroup { flex: 1 1 18rem; }
+.workshop h1 { font-size: 1.7rem; line-height: 1.1; }
+.workshop hgroup p { margin: 0; }
+
+.panel {
+  min-width: 0;
+  overflow: hidden;
+  border: 1px solid var(--border);
+  border-radius: 14px;
+  background: var(--card);
+}
+
+.bed { display: block; width: 100%; height: auto; }
+.drawable { cursor: crosshair; touch-action: none; }
+.drawable:focus-visible { outline: 3px solid #fab82a; outline-offset: -3px; }
+
+.toolbar { display: flex; flex-wrap: wrap; align-items: center; gap: 0.5rem; padding: 0.7rem 1rem; }
+.toolbar > p { flex: 1 1 9rem; }

@@ -10,3 +10,18 @@ test "the lane starts with six crooked cottages, and points to the first" {
   expect tab.is_visible("Go to The Potting Shed")
   expect tab.texts(css(".job small"))[..2] == ["1 fault among 2 suspects", "2 faults to measure"]
 }
+
+test "a job opens from the lane, and both its link and Back return there" {
+  tab = open_tab("/")
+  tab.click("Go to The Potting Shed")
+  expect tab.texts(css("h1")) == ["The Potting Shed"] and tab.is_visible("Nothing drawn")
+  tab.click("The lane")
+  tab.click(css("h3", text: "3. The Long Barn"))
+  expect tab.texts(css("h1")) == ["The Long Barn"]
+  tab.back()
+  expect tab.is_visible("Crooked Lane")
+}
+
+test "an address with no such job shows the lane" {
+  expect open_tab("/?job=castle").is_visible("Crooked Lane")
+}

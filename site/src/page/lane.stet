@@ -59,7 +59,7 @@ view Hero() {
         "Draw test paths, read the walls that come out, and find what’s wrong with it."
       </p>
       if @next_job is some(job) {
-        <a class="button primary" href="?job={job.name}">"Go to {job.title}"</a>
+        <a class="button primary" href="/?job={job.name}">"Go to {job.title}"</a>
       } else {
         <p>
           <strong>"The whole lane stands straight. Every job has new faults each time."</strong>
@@ -73,7 +73,7 @@ view JobCard(job: Job) {
   live faults = if is_mended(job) { Faults {} } else { sample_faults(job) }
   live built = cottage.build(cottage.design_for(job), @faults, Faults {})
 
-  <a class="job" href="?job={job.name}">
+  <a class="job" href="/?job={job.name}">
     <Picture
       sketch={site.draw(job, @built, Dot(380.0, 250.0))}
       role="img"

@@ -9,6 +9,10 @@ pub fn Dot.new(x: F64, y: F64) -> Dot { Dot { x, y } }
 
 pub fn Dot.length(self) -> F64 { (@x * @x + @y * @y).sqrt() }
 
+pub fn Dot.rounded(self) -> (Int, Int) {
+  (@x.round().to_int_clamped(-9999, 9999), @y.round().to_int_clamped(-9999, 9999))
+}
+
 pub type Mark =
   | shape(dots: List<Dot>, color: Text)
   | line(dots: List<Dot>, color: Text, width: F64, dash: F64)

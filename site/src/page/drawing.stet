@@ -1,0 +1,115 @@
+// The bed on which a test is drawn, by pointer or by keys.
+import icons { Icon }
+import extra/undo
+import widgets/shortcuts { Command }
+import ./picture { Picture }
+import ../pictures/bed { Frame }
+import ../pictures/sketch { Dot }
+import ../rules/route { Peg, Route }
+import ../rules/walls { Heading }
+
+pub type Key = draw(Heading) | undo | clear
+
+pub const commands: List<Command<Key>> = [
+  Command { id: Key.draw(:east), label: "Draw east", keys: "right" },
+  Command { id: Key.draw(:north), label: "Draw north", keys: "up" },
+  Command { id: Key.draw(:west), label: "Draw west", keys: "left" },
+  Command { id: Key.draw(:south), label: "Draw south", keys: "down" },
+  Command { id: Key.undo, label: "Undo", keys: "backspace" },
+  Command { id: Key.clear, label: "Clear", keys: "delete" },
+]
+
+// Where a route starts if it's drawn with the keys.
+const home = Peg { x: 3, y: 2 }
+
+// A drag that's under way, and the draft as it was when that began.
+data Stroke { pointer: Int, before: Route? }
+
+// `children` are more buttons for the toolbar.
+pub view Drawing(edit draft: Route?, size: Dot, concrete: Int, children: view()) {
+  var history = undo.History<Route?>.new()
+  var stroke: Stroke? = none
+  var hovered: Peg? = none
+  var listener = shortcuts.Listener()
+
+  live frame = Frame.whole_bed(size)
+  live preview = if @stroke is none { @hovered.map(peg => pressed(@draft, peg)) } else { none }
+
+  fn peg_under(event: PointerEvent) -> Peg {
+    @frame.nearest_peg(Dot(event.x, event.y) * (size.x / event.width))
+  }
+
+  fn begin_stroke(event: PointerEvent) {
+    if event.button != 0 or @stroke is not none { return }
+    @stroke = Stroke { pointer: event.id, before: @draft }
+    @draft = pressed(@draft, peg_under(event))
+  }
+
+  fn follow(event: PointerEvent) {
+    peg = peg_under(event)
+    if @stroke is none and not event.touch { @hovered = peg }
+    if @stroke?.pointer != event.id { return }
+    if edit @draft is some(route) { route.reach(peg) }
+  }
+
+  fn end_stroke(event: PointerEvent, is_kept: Bool) {
+    if @stroke?.pointer != event.id { return }
+    before = (@stroke.take() else return).before
+    @hovered = none
+    if not is_kept { @draft = before } else if before != @draft { @history.record(before) }
+  }
+
+  fn run(key: Key) {
+    if @stroke is not none { return }
+    @hovered = none
+    match key {
+      :draw(heading) => @history.change(edit @draft, it => it = stepped(it, heading))
+      :undo => @history.undo(edit @draft)
+      :clear => @history.change(edit @draft, it => it = none)
+    }
+  }
+
+  <Picture
+    id="bed"
+    class="bed drawable"
+    sketch={bed.draft(@frame, @draft, @preview, concrete)}
+    role="application"
+    tabindex="0"
+    aria-label="Test bed. Draw with the pointer or the arrow keys."
+    on.pointerdown={begin_stroke(event)}
+    on.pointermove={follow(event)}
+    on.pointerup={end_stroke(event, true)}
+    on.pointercancel={end_stroke(event, false)}
+    on.pointerleave={@hovered = none}
+    on.keydown={if @listener.press(event, commands) is some(key) { run(key) }}
+  />
+  <div class="toolbar">
+    <button class="ghost" disabled={not @history.can_undo()} on.click={run(:undo)}>
+      <Icon name={icons.undo_2}/>"Undo"
+    </button>
+    <button class="ghost" disabled={@draft is none} on.click={run(:clear)}>
+      <Icon name={icons.eraser}/>"Clear"
+    </button>
+    <p class="route muted" role="status">{describe(@draft)}</p>
+    children()
+  </div>
+}
+
+// A press on a peg leads the route there, or starts one if there isn't one yet.
+fn pressed(draft: Route?, peg: Peg) -> Route {
+  var route = draft else Route(peg)
+  route.reach(peg)
+  route
+}
+
+fn stepped(draft: Route?, heading: Heading) -> Route {
+  var route = draft else Route(home)
+  route.step(heading)
+  route
+}
+
+fn describe(draft: Route?) -> Text {
+  walls = (draft else return "Nothing drawn").walls()
+  if walls.is_empty() { return "Now pick the next peg" }
+  walls.map(wall => "{wall.heading.name} {wall.squares}").join(", ")
+}

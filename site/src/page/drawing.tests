@@ -1,0 +1,71 @@
+import test_tabs { BrowserTab, css }
+import ./helpers { draw, open_job }
+import ../rules/faults { Faults }
+
+with test_tabs
+
+fn open_shed() -> BrowserTab { open_job(:shed, Faults { slack_across: 3 }) }
+
+fn drawn(tab: BrowserTab) -> Text { tab.texts(css(".route")).join("") }
+
+// Where a peg is on the canvas, whose 760 by 460 units have 50 to a square.
+fn pixel(tab: BrowserTab, x: Int, y: Int) -> (F64, F64) {
+  scale = tab.bounding_box(css("#bed")).width / 760.0
+  ((80.0 + 50.0 * F64(x)) * scale, (430.0 - 50.0 * F64(y)) * scale)
+}
+
+fn point(tab: BrowserTab, x: Int, y: Int) {
+  (left, top) = pixel(tab, x, y)
+  tab.point_at(css("#bed"), left, top)
+}
+
+fn drag(tab: BrowserTab, pegs: [(Int, Int)]) {
+  for i, (x, y) in pegs {
+    point(tab, x, y)
+    if i == 0 { tab.pointer_down() }
+  }
+
+  tab.pointer_up()
+}
+
+test "a drag draws walls, dragging back rubs them out, and Undo takes back a whole drag" {
+  tab = open_shed()
+  drag(tab, [(1, 1), (6, 1), (4, 1), (4, 3)])
+  expect drawn(tab) == "east 3, north 2"
+  drag(tab, [(4, 3), (2, 3), (2, 8)])
+  expect drawn(tab) == "east 3, north 2, west 2, north 5"
+  tab.click("Undo")
+  expect drawn(tab) == "east 3, north 2"
+}
+
+test "clicks draw from peg to peg, and hovering draws nothing" {
+  tab = open_shed()
+  drag(tab, [(2, 2)])
+  point(tab, 9, 7)
+  expect drawn(tab) == "Now pick the next peg"
+  drag(tab, [(7, 1)])
+  expect drawn(tab) == "east 5, south 1"
+}
+
+test "a second finger is ignored, and a touch that's canceled leaves the draft as it was" {
+  tab = open_shed()
+  (from, to, other) = (pixel(tab, 1, 1), pixel(tab, 4, 1), pixel(tab, 9, 6))
+  tab.finger_down(css("#bed"), from.0, from.1)
+  tab.finger_down(css("#bed"), other.0, other.1, finger: 2)
+  tab.finger_move(css("#bed"), other.0, other.1 + 60.0, finger: 2)
+  tab.finger_up(finger: 2)
+  tab.finger_move(css("#bed"), to.0, to.1)
+  expect drawn(tab) == "east 3"
+  tab.cancel_touch()
+  expect drawn(tab) == "Nothing drawn" and tab.is_disabled("Undo")
+}
+
+test "the keys draw as far as the edge of the bed, and Clear can be undone" {
+  tab = open_shed()
+  draw(tab, "right down down down left")
+  expect drawn(tab) == "east 1, south 2, west 1"
+  tab.click("Clear")
+  expect drawn(tab) == "Nothing drawn"
+  draw(tab, "backspace backspace")
+  expect drawn(tab) == "east 1, south 2"
+}

@@ -1,0 +1,95 @@
+// The printer's test bed from above, drawn like a blueprint.
+import ./sketch { Dot, Sketch }
+import ../rules/route { Peg, Route, bed_depth, bed_width }
+
+pub const paper = "#15395b"
+pub const chalk = "#8fd8ff"
+pub const warning = "#ff8577"
+
+// Which part of the bed a picture shows. `center` is in squares, with y to the north, and a square
+// is `cell` wide.
+pub data Frame { size: Dot, center: Dot, cell: F64 }
+
+pub fn Frame.whole_bed(size: Dot) -> Frame {
+  (width, depth) = (F64(bed_width), F64(bed_depth))
+  Frame {
+    size,
+    center: Dot(width, depth) / 2.0,
+    cell: min(size.x / (width + 1.2), size.y / (depth + 1.2)),
+  }
+}
+
+pub fn Frame.dot(self, place: Dot) -> Dot {
+  @size / 2.0 + Dot(place.x - @center.x, @center.y - place.y) * @cell
+}
+
+pub fn place_of(peg: Peg) -> Dot { Dot(F64(peg.x), F64(peg.y)) }
+
+pub fn Frame.peg_dots(self, pegs: [Peg]) -> List<Dot> { pegs.map(peg => @dot(place_of(peg))) }
+
+pub fn Frame.nearest_peg(self, dot: Dot) -> Peg {
+  claim result.is_on_bed()
+
+  from_center = (dot - @size / 2.0) / @cell
+  Peg {
+    x: (@center.x + from_center.x).round().to_int_clamped(0, bed_width),
+    y: (@center.y - from_center.y).round().to_int_clamped(0, bed_depth),
+  }
+}
+
+pub fn grid(frame: Frame) -> Sketch {
+  var sketch = Sketch(frame.size, paper)
+  for x in 0..=bed_width {
+    sketch.line(frame.peg_dots([Peg { x, y: 0 }, Peg { x, y: bed_depth }]), "#27517a", 1.0)
+  }
+
+  for y in 0..=bed_depth {
+    sketch.line(frame.peg_dots([Peg { x: 0, y }, Peg { x: bed_width, y }]), "#27517a", 1.0)
+    for x in 0..=bed_width {
+      sketch.disc(frame.dot(place_of(Peg { x, y })), 2.2, "#5f8db8")
+    }
+  }
+
+  sketch.tag("N ↑", Dot(frame.size.x - 26.0, 16.0), 12.0, "#9dbbd6", paper)
+  sketch
+}
+
+// The route that's being drawn. `preview` is what a click would make of it, and the part that costs
+// more than `concrete` is red.
+pub fn draft(frame: Frame, drawn: Route?, preview: Route?, concrete: Int) -> Sketch {
+  var sketch = grid(frame)
+  if preview is some(next) {
+    sketch.line(frame.peg_dots(next.pegs()), "#4d86b3", 4.0, dash: 7.0)
+    sketch.disc(frame.dot(place_of(next.end())), 7.0, "#4d86b3")
+  }
+
+  route = drawn else {
+    hint = "Drag from peg to peg to draw a test"
+    if preview is none {
+      sketch.tag(hint, frame.size / 2.0, 16.0, "#dcecf8", "#0e2a45")
+    }
+
+    return sketch
+  }
+
+  dots = frame.peg_dots(route.pegs())
+  if route.length() > concrete { sketch.line(dots[concrete..], warning, 6.0) }
+  sketch.line(dots[..=min(concrete, route.length())], chalk, 6.0)
+  sketch.disc(dots[0], 9.0, chalk)
+  sketch.disc(dots[0], 5.0, paper)
+  for i in 0..route.length() {
+    arrowhead(edit sketch, dots[i], dots[i + 1], if i < concrete { chalk } else { warning })
+  }
+
+  sketch.disc(dots[dots.size - 1], 7.0, "#fab82a")
+  sketch
+}
+
+fn arrowhead(edit sketch: Sketch, from: Dot, to: Dot, color: Str) {
+  (middle, ahead) = ((from + to) / 2.0, (to - from) * (7.0 / (to - from).length()))
+  aside = Dot(ahead.y, -ahead.x)
+  sketch.shape(
+    [middle + ahead * 1.3, middle - ahead * 0.6 + aside, middle - ahead * 0.6 - aside],
+    color,
+  )
+}
