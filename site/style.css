@@ -41,4 +41,29 @@ body { background: none; }
 .drawable:focus-visible { outline: 3px solid #fab82a; outline-offset: -3px; }
 
 .toolbar { display: flex; flex-wrap: wrap; align-items: center; gap: 0.5rem; padding: 0.7rem 1rem; }
-.toolbar > p { flex: 1 1 9rem; }
+.toolbar > p { flex: 1 1 9rem; margin: 0; }
+
+.floor { display: grid; grid-template-columns: minmax(0, 1fr) 24rem; align-items: start; gap: 1rem; }
+.floor > aside { display: grid; gap: 1rem; }
+.panel > header { display: flex; align-items: baseline; justify-content: space-between; gap: 1rem; }
+.panel h2 { font-family: var(--font-heading); font-size: 1.2rem; }
+
+.bench [role=tablist] { margin: 0; padding: 0 1rem; overflow-x: auto; }
+.bench [role=tabpanel] { margin: 0; padding: 0; }
+.kit { border-top: 1px solid var(--border); }
+.shape { width: 1.5rem; height: 1.35rem; stroke: var(--primary-text); stroke-width: 0.8; stroke-linecap: round; }
+
+.legend { display: flex; flex-wrap: wrap; gap: 0.2rem 1rem; }
+.legend [class]::before { content: ""; display: inline-block; width: 1.4rem; margin-right: 0.4rem; vertical-align: middle; }
+.legend .plan::before { border-top: 2px dashed #3d9bd1; }
+.legend .concrete::before { border-top: 8px solid #bdb39e; border-radius: 4px; }
+
+.hopper { display: grid; gap: 0.4rem; padding: 0.8rem 1rem; }
+.gauge { display: flex; gap: 2px; }
+.gauge span { flex: 1; height: 0.8rem; border-radius: 2px; background: var(--muted); transition: background 400ms; }
+.gauge .full { background: #9c917c; }
+.gauge .par { margin-left: 4px; box-shadow: -4px 0 0 -1px var(--primary); }
+
+@media (max-width: 60rem) {
+  .floor { grid-template-columns: minmax(0, 1fr); }
+}

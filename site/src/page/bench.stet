@@ -1,17 +1,37 @@
-// Where tests are drawn and printed.
+// Where tests are drawn, paid for and printed. Each printed test has a tab, and so has the draft.
+import icons { Icon }
+import extra/undo
+import widgets/tabs
 import ./drawing { Drawing }
+import ./game
+import ./picture { Picture }
+import ./playback
 import ../pictures/sketch { Dot }
+import ../pictures/specimen
+import ../rules/evidence { Survey }
 import ../rules/route { Route }
+import ../rules/shapes { Shape }
 import ../rules/visit { Visit }
+import ../rules/walls
+
+type Tab = printed(Size) | draft
 
 // A phone gets a smaller picture, so that its labels stay large enough to read.
 fn picture_size() -> Dot {
   if Window.size().0 < 600 { Dot(400.0, 320.0) } else { Dot(760.0, 460.0) }
 }
 
-pub view Bench(visit: Visit) {
+// `printed` is how much of the newest test is down, from 0 to 1.
+pub view Bench(visit: Visit, surveys: List<Survey>, edit printed: F64) {
   var draft: Route? = none
+  var history = undo.History<Route?>.new()
   var size = picture_size()
+  var chosen: Tab = if visit.tests.is_empty() { :draft } else { :printed(visit.tests.size - 1) }
+
+  live all_tabs = List.filled_by(visit.tests.size, i => Tab.printed(i)) + [Tab.draft]
+
+  // Another window may have sent for a new printer, which takes the tests away.
+  live shown = if @all_tabs.has(@chosen) { @chosen } else { Tab.draft }
 
   task follow_window {
     loop {
@@ -20,7 +40,113 @@ pub view Bench(visit: Visit) {
     }
   }
 
-  <section class="panel" aria-label="Tests">
-    <Drawing draft={edit @draft} size={@size} concrete={visit.concrete}></Drawing>
+  fn print_draft() {
+    route = @draft else return
+    index = game.buy_test(visit.job, route) else return
+    (@draft, @chosen) = (none, :printed(index))
+    @history.clear()
+    Window.focus("draw-another")
+    pour(route.length())
+  }
+
+  action pour(squares: Size) {
+    restart if running
+
+    await playback.play(1.2 + 0.1 * F64(squares), share => @printed = share)
+  }
+
+  fn load(shape: Shape) {
+    @history.change(edit @draft, it => it = Route.centered(shape.walls()))
+    @chosen = :draft
+  }
+
+  fn draw_another() {
+    @chosen = :draft
+    Window.focus("bed")
+  }
+
+  <section class="panel bench" aria-label="Tests">
+    <tabs.Tabs
+      id="tests"
+      aria-label="Tests"
+      items={@all_tabs}
+      selected={@shown}
+      on.select={@chosen = value}
+    >
+      view label(tab) {
+        match tab {
+          :printed(i) => "Test {i + 1}"
+          :draft => { <Icon name={icons.pencil}/> "New test" }
+        }
+      }
+    </tabs.Tabs>
+    <tabs.Panel id="tests">
+      match @shown {
+        :draft => {
+          <Drawing
+            draft={edit @draft}
+            history={edit @history}
+            size={@size}
+            concrete={visit.concrete}
+            on.print={print_draft()}
+          >
+            <PrintButton visit={visit} draft={@draft} on.print={print_draft()}/>
+          </Drawing>
+        }
+        :printed(i) => {
+          done = if i == surveys.size - 1 { @printed } else { 1.0 }
+          <Picture
+            class="bed"
+            sketch={specimen.draw(@size, visit.tests[i].start, surveys[i], done)}
+            role="img"
+            aria-label="Test {i + 1}, as it was printed"
+          />
+          <div class="toolbar">
+            <p class="legend muted">
+              <span class="plan">"Plan"</span>
+              <span class="concrete">"Concrete"</span>
+              <span>"Readings are in steps, 12 to a square."</span>
+            </p>
+            <button id="draw-another" on.click={draw_another()}>
+              <Icon name={icons.pencil}/>"Draw another"
+            </button>
+          </div>
+        }
+      }
+    </tabs.Panel>
+    <div class="toolbar kit" role="group" aria-label="Built-in shapes">
+      <span class="muted">"Built-in shapes"</span>
+      for shape in visit.job.kit() {
+        <button class="small" aria-label={shape.title} on.click={load(shape)}>
+          <ShapeIcon shape={shape}/>
+          {shape.title}
+          <span class="muted">"{walls.length(shape.walls())}"</span>
+        </button>
+      }
+    </div>
   </section>
+}
+
+view PrintButton(visit: Visit, draft: Route?, on.print) {
+  live cost = draft?.length() else 0
+
+  <button class="primary" disabled={not 0 < @cost <= visit.concrete} on.click={on.print()}>
+    if @cost == 0 {
+      "Print test"
+    } else if @cost > visit.concrete {
+      "Needs {@cost}, and you have {visit.concrete}"
+    } else {
+      "Print test for {@cost}"
+    }
+  </button>
+}
+
+view ShapeIcon(shape: Shape) {
+  live pegs = Route.centered(shape.walls()).pegs()
+
+  <svg class="shape" viewBox="1.5 0 9 8" aria-hidden="true">
+    for i in 1..@pegs.size {
+      <line x1={@pegs[i - 1].x} y1={8 - @pegs[i - 1].y} x2={@pegs[i].x} y2={8 - @pegs[i].y}/>
+    }
+  </svg>
 }

@@ -8,7 +8,7 @@ import ../pictures/sketch { Dot }
 import ../rules/route { Peg, Route }
 import ../rules/walls { Heading }
 
-pub type Key = draw(Heading) | undo | clear
+pub type Key = draw(Heading) | undo | clear | print
 
 pub const commands: List<Command<Key>> = [
   Command { id: Key.draw(:east), label: "Draw east", keys: "right" },
@@ -17,6 +17,7 @@ pub const commands: List<Command<Key>> = [
   Command { id: Key.draw(:south), label: "Draw south", keys: "down" },
   Command { id: Key.undo, label: "Undo", keys: "backspace" },
   Command { id: Key.clear, label: "Clear", keys: "delete" },
+  Command { id: Key.print, label: "Print the test", keys: "enter" },
 ]
 
 // Where a route starts if it's drawn with the keys.
@@ -26,8 +27,14 @@ const home = Peg { x: 3, y: 2 }
 data Stroke { pointer: Int, before: Route? }
 
 // `children` are more buttons for the toolbar.
-pub view Drawing(edit draft: Route?, size: Dot, concrete: Int, children: view()) {
-  var history = undo.History<Route?>.new()
+pub view Drawing(
+  edit draft: Route?,
+  edit history: undo.History<Route?>,
+  size: Dot,
+  concrete: Int,
+  on.print,
+  children: view(),
+) {
   var stroke: Stroke? = none
   var hovered: Peg? = none
   var listener = shortcuts.Listener()
@@ -62,11 +69,15 @@ pub view Drawing(edit draft: Route?, size: Dot, concrete: Int, children: view())
   fn run(key: Key) {
     if @stroke is not none { return }
     @hovered = none
+    var route = @draft
     match key {
-      :draw(heading) => @history.change(edit @draft, it => it = stepped(it, heading))
-      :undo => @history.undo(edit @draft)
-      :clear => @history.change(edit @draft, it => it = none)
+      :draw(heading) => @history.change(edit route, it => it = stepped(it, heading))
+      :undo => @history.undo(edit route)
+      :clear => @history.change(edit route, it => it = none)
+      :print => return on.print()
     }
+
+    @draft = route
   }
 
   <Picture

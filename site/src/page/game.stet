@@ -2,6 +2,7 @@
 import storage
 import ../rules/jobs { Job }
 import ../rules/progress { Progress }
+import ../rules/route { Route }
 
 live saved = storage.slot("crooked-house", Progress())
 
@@ -10,4 +11,11 @@ pub live so_far = @saved.value
 pub fn start_over(job: Job) {
   seed = Random.below(1_000_000_000)
   @saved.change(it => it.start(job, seed))
+}
+
+// Charges for a test and saves it, all before any of it is shown. Returns its place among the job's
+// tests, or none if it was refused.
+pub fn buy_test(job: Job, route: Route) -> Size? {
+  if not @saved.change(it => it.buy_test(job, route)) { return none }
+  (try @so_far.visit(job)).tests.size - 1
 }

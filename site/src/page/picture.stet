@@ -1,7 +1,7 @@
 // Paints a sketch on a canvas.
 import browser
 import math { tau }
-import ../pictures/sketch { Mark, Sketch }
+import ../pictures/sketch { Mark, Sketch, tag_width }
 
 // The canvas has this many pixels for each of the sketch's units, to be sharp on a dense screen.
 const sharpness = 2.0
@@ -57,11 +57,11 @@ fn paint_mark(pen: CanvasRenderingContext2D, mark: Mark) {
     }
     :tag(text, center, height, color, background) => {
       pen.font = "700 {height}px system-ui, sans-serif"
-      width = (F64(text.char_count()) * 0.66 + 0.8) * height
+      width = tag_width(text, height)
       pen.round_rect(center.x - width / 2.0, center.y - height * 0.75, width, height * 1.5, 5)
       fill(pen, background)
       pen.fill_style = color
-      pen.fill_text(text, center.x, center.y + height * 0.06)
+      pen.fill_text(text, center.x, center.y + height * 0.06, width - 6.0)
     }
   }
 }

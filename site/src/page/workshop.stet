@@ -3,7 +3,9 @@ import icons { Icon }
 import ./bench { Bench }
 import ./game
 import ./words
+import ../rules/evidence
 import ../rules/jobs { Job }
+import ../rules/visit { Visit }
 
 pub view Workshop(job: Job) {
   live visit = game.so_far.visit(job)
@@ -23,6 +25,35 @@ pub view Workshop(job: Job) {
         <p>{words.story(job)}</p>
       </hgroup>
     </header>
-    if @visit is some(visit) { <Bench visit={visit}/> }
+    if @visit is some(visit) { <Floor visit={visit}/> }
   </main>
+}
+
+view Floor(visit: Visit) {
+  var printed = 1.0
+  live surveys = evidence.surveys(visit)
+
+  <div class="floor">
+    <Bench visit={visit} surveys={@surveys} printed={edit @printed}/>
+    <aside>
+      <Hopper visit={visit}/>
+    </aside>
+  </div>
+}
+
+view Hopper(visit: Visit) {
+  live job = visit.job
+
+  <section class="panel hopper" aria-label="Test concrete">
+    <header>
+      <h2>"Test concrete"</h2>
+      <strong class="number">"{visit.concrete} of {@job.budget} left"</strong>
+    </header>
+    <div class="gauge" aria-hidden="true">
+      for i in 0..@job.budget {
+        <span class.full={i < visit.concrete} class.par={i == @job.budget - @job.par}></span>
+      }
+    </div>
+    <small class="muted">"A test costs 1 for each square of its length. Par is {@job.par}."</small>
+  </section>
 }

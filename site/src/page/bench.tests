@@ -1,0 +1,75 @@
+import test_tabs { BrowserTab, css, open_tab, role, wait }
+import ./helpers { draw, open_job }
+import ../rules/faults { Faults }
+
+with test_tabs
+
+fn open_barn() -> BrowserTab { open_job(:barn, Faults { slack_across: 3, slip_across: 2 }) }
+
+fn concrete_left(tab: BrowserTab) -> Text { tab.texts(css(".hopper strong")).join("") }
+
+test "a built-in shape is free to look at, and is charged by its length when it's printed" {
+  tab = open_barn()
+  expect tab.is_disabled("Print test")
+  tab.click("Hairpin")
+  expect concrete_left(tab) == "24 of 24 left"
+  tab.click("Print test for 8")
+  expect concrete_left(tab) == "16 of 24 left" and tab.count(css(".gauge .full")) == 16
+  expect tab.is_visible(role(:img, "Test 1, as it was printed"))
+}
+
+test "a test is charged before it prints, so reloading halfway refunds nothing" {
+  tab = open_barn()
+  tab.set_reduced_motion(false)
+  draw(tab, "right right up enter")
+  wait(200ms)
+  expect concrete_left(tab) == "21 of 24 left"
+  tab.reload()
+  expect concrete_left(tab) == "21 of 24 left"
+  expect tab.texts(role(:tab)) == ["Test 1", "New test"]
+}
+
+test "a test that costs more than is left can't be printed, by button or by key" {
+  tab = open_barn()
+  for _ in 0..2 {
+    tab.click("Long wall")
+    tab.click("Print test for 8")
+  }
+
+  tab.click("Long wall")
+  draw(tab, "up enter")
+  expect tab.is_disabled("Needs 9, and you have 8") and concrete_left(tab) == "8 of 24 left"
+  draw(tab, "down enter")
+  expect concrete_left(tab) == "0 of 24 left"
+}
+
+test "a draft is kept while an earlier test is looked at" {
+  tab = open_barn()
+  draw(tab, "right enter")
+  expect tab.is_focused("Draw another")
+  tab.press("enter")
+  expect tab.is_focused(css("#bed"))
+  draw(tab, "up up")
+  tab.click("Test 1")
+  tab.click("New test")
+  expect tab.is_visible("north 2")
+}
+
+test "Undo brings back a draft that a built-in shape replaced" {
+  tab = open_barn()
+  draw(tab, "up left")
+  tab.click("Long wall")
+  expect tab.is_visible("east 8")
+  tab.click("Undo")
+  expect tab.is_visible("north 1, west 1")
+}
+
+test "two windows spend from the same concrete" {
+  first = open_barn()
+  second = open_tab("/?job=barn")
+  second.click("Hairpin")
+  draw(first, "right enter")
+  second.click("Print test for 8")
+  expect second.is_visible(role(:img, "Test 2, as it was printed"))
+  expect concrete_left(first) == "15 of 24 left" and concrete_left(second) == "15 of 24 left"
+}

@@ -1,0 +1,123 @@
+// A close-up of a printed test: the plan, the concrete and what the tape measure says.
+import ./bed { Frame }
+import ./sketch { Dot, Sketch, first_part, tag_width }
+import ../rules/evidence { Survey }
+import ../rules/printer { Flaw }
+import ../rules/route { Peg }
+import ../rules/walls { Wall, steps_per_square }
+
+pub const concrete = "#d8d0be"
+pub const plan_color = "#379fe6"
+
+// The camera moves in from the whole bed during this share of the printing.
+const share_for_zoom = 0.15
+
+// `done` is how much of the test has been printed, from 0 to 1.
+pub fn draw(size: Dot, start: Peg, survey: Survey, done: F64) -> Sketch {
+  planned = places(start, survey.walls, List.filled(survey.walls.size, Flaw {}))
+  laid = places(start, survey.walls, survey.flaws)
+  frame = between(Frame.whole_bed(size), close_up(size, planned + laid), done / share_for_zoom)
+  trail = first_part(laid.map(place => frame.dot(place)), done)
+
+  var sketch = bed.grid(frame)
+  pour(edit sketch, trail, frame.cell * 0.1 + 9.0)
+  sketch.line(planned.map(place => frame.dot(place)), plan_color, 2.5, dash: 6.0)
+  sketch.disc(trail[0], 7.0, plan_color)
+  sketch.disc(trail[0], 4.0, bed.paper)
+  if done < 1.0 {
+    nozzle(edit sketch, trail[trail.size - 1], frame.cell)
+  } else {
+    for i in 0..survey.walls.size { label(edit sketch, frame, trail, survey, i) }
+  }
+
+  sketch
+}
+
+// The corners of some walls, in squares from the bed's south-west peg.
+fn places(start: Peg, walls: [Wall], flaws: [Flaw]) -> List<Dot> {
+  printer.corners(walls, flaws).map(spot => {
+    bed.place_of(start) + Dot(F64(spot.x), F64(spot.y)) / F64(steps_per_square)
+  })
+}
+
+// Fits all the places in, with room round them for the labels.
+fn close_up(size: Dot, shown: [Dot]) -> Frame {
+  var low = shown[0], high = shown[0]
+  for place in shown {
+    low = Dot(min(low.x, place.x), min(low.y, place.y))
+    high = Dot(max(high.x, place.x), max(high.y, place.y))
+  }
+
+  (room, span) = (Dot(size.x * 0.58, size.y - 130.0), high - low)
+  cell = min(room.x / max(span.x, 1.0), room.y / max(span.y, 1.0))
+  Frame { size, center: (low + high) / 2.0, cell: min(cell, size.y * 0.33) }
+}
+
+fn between(from: Frame, to: Frame, share: F64) -> Frame {
+  eased = if share >= 1.0 { 1.0 } else { share * share * (3.0 - 2.0 * share) }
+  Frame {
+    size: to.size,
+    center: from.center + (to.center - from.center) * eased,
+    cell: from.cell + (to.cell - from.cell) * eased,
+  }
+}
+
+fn pour(edit sketch: Sketch, trail: [Dot], width: F64) {
+  sketch.line(trail.map(dot => dot + Dot(0.1, 0.2) * width), "#0c2640", width * 1.1)
+  sketch.line(trail, "#a59c89", width)
+  sketch.line(trail, concrete, width * 0.74)
+}
+
+fn nozzle(edit sketch: Sketch, tip: Dot, cell: F64) {
+  bridge = [Dot(0.0, tip.y), Dot(sketch.size.x, tip.y)]
+  sketch.line(bridge, "rgb(250 184 42 / 0.55)", cell * 0.09)
+  sketch.disc(tip, cell * 0.24, "#343e4c")
+  sketch.disc(tip, cell * 0.18, "#dd562a")
+  sketch.disc(tip, cell * 0.06, "#343e4c")
+}
+
+// A label goes beside its wall, on the side that's away from the middle of the picture. A wall
+// that's too short for a whole label gets just its letter, and the table has the rest.
+fn label(edit sketch: Sketch, frame: Frame, corners: [Dot], survey: Survey, i: Size) {
+  (wall, middle) = (survey.walls[i], (corners[i] + corners[i + 1]) / 2.0)
+  is_cramped = survey.walls.size > 6 and F64(wall.squares) * frame.cell < 110.0
+  text = if is_cramped { letter(i) } else { "{letter(i)}: {reading(survey.flaws[i])}" }
+  (outward, gap) = (middle - frame.size / 2.0, frame.cell * 0.08 + 14.0)
+  offset = match wall.heading.axis {
+    :across => Dot(0.0, side(outward.y) * (gap + 11.0))
+    :along => Dot(side(outward.x) * (gap + tag_width(text, 14.0) / 2.0), 0.0)
+  }
+
+  // A label stays inside the picture, even if that puts it over its wall.
+  half = tag_width(text, 14.0) / 2.0 + 2.0
+  center = Dot((middle.x + offset.x).clamp(half, frame.size.x - half), middle.y + offset.y)
+  if survey.flaws[i] == (Flaw {}) {
+    sketch.tag(text, center, 14.0, "#dcecf8", "#0e2a45")
+  } else {
+    sketch.tag(text, center, 14.0, "#22303c", "#fff3d6")
+  }
+}
+
+fn side(distance: F64) -> F64 {
+  if distance < -1.0 { -1.0 } else { 1.0 }
+}
+
+// Walls are lettered from A to Z, and then from A2.
+pub fn letter(index: Size) -> Text {
+  first = Char(u8('A' + index % 26))
+  if index < 26 { "{first}" } else { "{first}{index / 26 + 1}" }
+}
+
+// A flaw in words, such as "3 short" or "2 long, 8 east".
+pub fn reading(flaw: Flaw) -> Text {
+  var parts = List<Text>()
+  if flaw.extra != 0 {
+    parts.push("{flaw.extra.abs()} {if flaw.extra < 0 { "short" } else { "long" }}")
+  }
+
+  if flaw.drift != 0 {
+    parts.push("{flaw.drift.abs()} {if flaw.drift < 0 { "west" } else { "east" }}")
+  }
+
+  if parts.is_empty() { "true" } else { parts.join(", ") }
+}

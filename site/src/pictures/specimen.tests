@@ -1,0 +1,55 @@
+import ./sketch { Mark }
+import ../rules/faults { Faults }
+import ../rules/route { Route }
+
+const size = Dot(760.0, 460.0)
+const hook: List<Wall> = [Wall(:east, 3), Wall(:north, 2), Wall(:west, 3)]
+
+fn hook_picture(done: F64) -> Sketch {
+  survey = Survey { walls: hook, flaws: printer.print(Faults { slack_across: 5, skew: -1 }, hook) }
+  draw(size, Peg { x: 4, y: 3 }, survey, done)
+}
+
+fn line_in(picture: Sketch, wanted: Str) -> List<Dot> {
+  picture.marks.flat_map(mark => match mark {
+    :line(dots, color, _, _) if color == wanted => dots
+    else => []
+  })
+}
+
+// Reads a line back off the picture in steps, by the plan's first wall, which is 36 steps long.
+fn steps_of(picture: Sketch, color: Str) -> List<(Int, Int)> {
+  plan = line_in(picture, plan_color)
+  step = (plan[1].x - plan[0].x) / 36.0
+  line_in(picture, color).map(dot => (Dot(dot.x - plan[0].x, plan[0].y - dot.y) / step).rounded())
+}
+
+fn labels(picture: Sketch) -> List<Text> {
+  picture.marks.filter_map(mark => if mark is :tag(text, _, _, _, _) { text } else { none })
+}
+
+test "the concrete is drawn where it was laid, to the same scale as the plan" {
+  picture = hook_picture(1.0)
+  expect steps_of(picture, plan_color) == [(0, 0), (36, 0), (36, 24), (0, 24)]
+  expect steps_of(picture, concrete) == [(0, 0), (36, 0), (34, 24), (3, 24)]
+  expect labels(picture) == ["N ↑", "A: true", "B: 2 west", "C: 5 short"]
+}
+
+test "a test that's still printing has part of its concrete, and no readings" {
+  picture = hook_picture(0.2)
+  expect steps_of(picture, concrete) == [(0, 0), (18, 0)]
+  expect labels(picture) == ["N ↑"]
+}
+
+test "however far a print strays, it stays in the picture" (faults: Faults, pegs: List<(u8, u8)>) {
+  var route = Route(Peg { x: 0, y: 0 })
+  route.step(:east)
+  for (x, y) in pegs { route.reach(Peg { x: x % 13, y: 1 + y % 8 }) }
+  survey = Survey { walls: route.walls(), flaws: printer.print(faults, route.walls()) }
+  for dot in line_in(draw(size, route.start, survey, 1.0), concrete) {
+    expect 0.0 < dot.x < size.x and 0.0 < dot.y < size.y
+  }
+}
+
+expect [letter(0), letter(25), letter(27)] == ["A", "Z", "B2"]
+expect reading(Flaw { extra: 2, drift: 8 }) == "2 long, 8 east"
