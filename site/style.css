@@ -43,7 +43,7 @@ body { background: none; }
 .toolbar { display: flex; flex-wrap: wrap; align-items: center; gap: 0.5rem; padding: 0.7rem 1rem; }
 .toolbar > p { flex: 1 1 9rem; margin: 0; }
 
-.floor { display: grid; grid-template-columns: minmax(0, 1fr) 24rem; align-items: start; gap: 1rem; }
+.floor { display: grid; grid-template-columns: minmax(0, 1fr) 25rem; align-items: start; gap: 1rem; }
 .floor > aside { display: grid; gap: 1rem; }
 .panel > header { display: flex; align-items: baseline; justify-content: space-between; gap: 1rem; }
 .panel h2 { font-family: var(--font-heading); font-size: 1.2rem; }
@@ -56,6 +56,7 @@ body { background: none; }
 .legend { display: flex; flex-wrap: wrap; gap: 0.2rem 1rem; }
 .legend [class]::before { content: ""; display: inline-block; width: 1.4rem; margin-right: 0.4rem; vertical-align: middle; }
 .legend .plan::before { border-top: 2px dashed #3d9bd1; }
+.legend .forecast::before { border-top: 3px solid #f2661f; }
 .legend .concrete::before { border-top: 8px solid #bdb39e; border-radius: 4px; }
 
 .hopper { display: grid; gap: 0.4rem; padding: 0.8rem 1rem; }

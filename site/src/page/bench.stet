@@ -97,7 +97,7 @@ pub view Bench(visit: Visit, surveys: List<Survey>, edit printed: F64) {
           done = if i == surveys.size - 1 { @printed } else { 1.0 }
           <Picture
             class="bed"
-            sketch={specimen.draw(@size, visit.tests[i].start, surveys[i], done)}
+            sketch={specimen.draw(@size, visit.tests[i].start, surveys[i], visit.dials, done)}
             role="img"
             aria-label="Test {i + 1}, as it was printed"
           />
@@ -105,7 +105,8 @@ pub view Bench(visit: Visit, surveys: List<Survey>, edit printed: F64) {
             <p class="legend muted">
               <span class="plan">"Plan"</span>
               <span class="concrete">"Concrete"</span>
-              <span>"Readings are in steps, 12 to a square."</span>
+              <span class="forecast">"What the dials predict"</span>
+              <span>"12 steps = 1 square"</span>
             </p>
             <button id="draw-another" on.click={draw_another()}>
               <Icon name={icons.pencil}/>"Draw another"

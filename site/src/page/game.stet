@@ -1,5 +1,6 @@
 // The saved game. Every change is saved at once, so a reload can't take back a charge.
 import storage
+import ../rules/faults { Fault }
 import ../rules/jobs { Job }
 import ../rules/progress { Progress }
 import ../rules/route { Route }
@@ -18,4 +19,8 @@ pub fn start_over(job: Job) {
 pub fn buy_test(job: Job, route: Route) -> Size? {
   if not @saved.change(it => it.buy_test(job, route)) { return none }
   (try @so_far.visit(job)).tests.size - 1
+}
+
+pub fn turn_dial(job: Job, fault: Fault, size: Int) {
+  @saved.change(it => it.turn_dial(job, fault, size))
 }

@@ -1,5 +1,9 @@
 // What the page says about the jobs and the faults.
+import ../rules/evidence { Doubt, Evidence }
+import ../rules/faults { Fault }
 import ../rules/jobs { Job }
+import ../rules/shapes { shape_for }
+import ../rules/visit { Visit }
 
 pub table story(job: Job) -> Str {
   :shed   => "The walls have come out ribbed, like a knitted jumper. A belt must be loose."
@@ -17,5 +21,37 @@ pub fn line_up(job: Job) -> Text {
     "{faults} to measure"
   } else {
     "{faults} among {suspects} suspects"
+  }
+}
+
+pub fn signed(fault: Fault, size: Int) -> Text {
+  if size < 0 { "−{-size}" } else if size > 0 and fault.least < 0 { "+{size}" } else { "{size}" }
+}
+
+// What a fault of this size does to a wall. At 0, it says what the fault would do.
+pub fn effect(fault: Fault, size: Int) -> Text {
+  steps = if size == 0 { "steps" } else { size.abs().with_noun("step", "steps") }
+  match fault {
+    :slack_across | :slack_along => "Loses {steps} each time this motor turns back."
+    :slip_across | :slip_along => "Loses {steps} on each square of a wall after the 4th."
+    :skew if size == 0 => "Drifts east or west on each square north."
+    :skew => "Drifts {steps} {if size < 0 { "west" } else { "east" }} on each square north."
+    :gearing if size == 0 => "Makes every square too long or too short."
+    :gearing => "Makes every square {steps} too {if size < 0 { "short" } else { "long" }}."
+  }
+}
+
+pub fn advice(visit: Visit, known: Evidence, doubt: Doubt?) -> Text {
+  reason = doubt else return "The dials explain every wall, and no other printer fits. Go ahead!"
+  match reason {
+    :untested =>
+      "Start with a test. Draw a path on the bed, or pick a built-in shape, and print it."
+    :unexplained(test) => "The dials don’t explain test {test + 1} yet. "
+      + "Turn them until the orange line follows the concrete, and every wall has a tick."
+    :unsettled(fault) => "The dials explain your tests, but {known.printer_count.with_commas()} "
+      + "printers would lay the same walls. {fault.title} is still open, "
+      + "and the {shape_for(fault).title.lower_ascii()} shows it up."
+    :miscounted => "The dials name {visit.dials.present().size.with_noun("fault", "faults")}, "
+      + "but this printer has {visit.job.fault_count}."
   }
 }

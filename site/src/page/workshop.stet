@@ -1,6 +1,7 @@
 // The screen for one job.
 import icons { Icon }
 import ./bench { Bench }
+import ./dials { Dials }
 import ./game
 import ./words
 import ../rules/evidence
@@ -32,11 +33,19 @@ pub view Workshop(job: Job) {
 view Floor(visit: Visit) {
   var printed = 1.0
   live surveys = evidence.surveys(visit)
+  live job = visit.job
+
+  // A test says nothing until it has finished printing.
+  live read_count = if @printed < 1.0 { max(@surveys.size - 1, 0) } else { @surveys.size }
+  live read = @surveys[..@read_count].map(survey => survey)
+  live known = evidence.weigh(@job, @read)
+  live doubt = evidence.doubt(@job, @read, @known, visit.dials)
 
   <div class="floor">
     <Bench visit={visit} surveys={@surveys} printed={edit @printed}/>
     <aside>
       <Hopper visit={visit}/>
+      <Dials visit={visit} known={@known} doubt={@doubt} is_printing={@printed < 1.0}></Dials>
     </aside>
   </div>
 }

@@ -2,18 +2,21 @@
 import ./bed { Frame }
 import ./sketch { Dot, Sketch, first_part, tag_width }
 import ../rules/evidence { Survey }
+import ../rules/faults { Faults }
 import ../rules/printer { Flaw }
 import ../rules/route { Peg }
 import ../rules/walls { Wall, steps_per_square }
 
 pub const concrete = "#d8d0be"
 pub const plan_color = "#379fe6"
+pub const forecast_color = "#f2661f"
 
 // The camera moves in from the whole bed during this share of the printing.
 const share_for_zoom = 0.15
 
-// `done` is how much of the test has been printed, from 0 to 1.
-pub fn draw(size: Dot, start: Peg, survey: Survey, done: F64) -> Sketch {
+// `done` is how much of the test has been printed, from 0 to 1. The orange line is the
+// forecast: where the concrete would be if the dials were right.
+pub fn draw(size: Dot, start: Peg, survey: Survey, dials: Faults, done: F64) -> Sketch {
   planned = places(start, survey.walls, List.filled(survey.walls.size, Flaw {}))
   laid = places(start, survey.walls, survey.flaws)
   frame = between(Frame.whole_bed(size), close_up(size, planned + laid), done / share_for_zoom)
@@ -22,12 +25,20 @@ pub fn draw(size: Dot, start: Peg, survey: Survey, done: F64) -> Sketch {
   var sketch = bed.grid(frame)
   pour(edit sketch, trail, frame.cell * 0.1 + 9.0)
   sketch.line(planned.map(place => frame.dot(place)), plan_color, 2.5, dash: 6.0)
+  forecast = printer.print(dials, survey.walls)
+  if done >= 1.0 {
+    expected = places(start, survey.walls, forecast).map(place => frame.dot(place))
+    sketch.disc(trail[trail.size - 1], 8.0, "#857c6a")
+    sketch.line(expected, forecast_color, 3.5)
+    sketch.disc(expected[expected.size - 1], 5.5, forecast_color)
+  }
+
   sketch.disc(trail[0], 7.0, plan_color)
   sketch.disc(trail[0], 4.0, bed.paper)
   if done < 1.0 {
     nozzle(edit sketch, trail[trail.size - 1], frame.cell)
   } else {
-    for i in 0..survey.walls.size { label(edit sketch, frame, trail, survey, i) }
+    for i in 0..survey.walls.size { label(edit sketch, frame, trail, survey, i, forecast[i]) }
   }
 
   sketch
@@ -78,10 +89,19 @@ fn nozzle(edit sketch: Sketch, tip: Dot, cell: F64) {
 
 // A label goes beside its wall, on the side that's away from the middle of the picture. A wall
 // that's too short for a whole label gets just its letter, and the table has the rest.
-fn label(edit sketch: Sketch, frame: Frame, corners: [Dot], survey: Survey, i: Size) {
+fn label(
+  edit sketch: Sketch,
+  frame: Frame,
+  corners: [Dot],
+  survey: Survey,
+  i: Size,
+  forecast: Flaw,
+) {
   (wall, middle) = (survey.walls[i], (corners[i] + corners[i + 1]) / 2.0)
   is_cramped = survey.walls.size > 6 and F64(wall.squares) * frame.cell < 110.0
-  text = if is_cramped { letter(i) } else { "{letter(i)}: {reading(survey.flaws[i])}" }
+  is_explained = survey.flaws[i] == forecast
+  words = if is_cramped { letter(i) } else { "{letter(i)}: {reading(survey.flaws[i])}" }
+  text = if is_explained { "{words} ✓" } else { words }
   (outward, gap) = (middle - frame.size / 2.0, frame.cell * 0.08 + 14.0)
   offset = match wall.heading.axis {
     :across => Dot(0.0, side(outward.y) * (gap + 11.0))
@@ -91,11 +111,7 @@ fn label(edit sketch: Sketch, frame: Frame, corners: [Dot], survey: Survey, i: S
   // A label stays inside the picture, even if that puts it over its wall.
   half = tag_width(text, 14.0) / 2.0 + 2.0
   center = Dot((middle.x + offset.x).clamp(half, frame.size.x - half), middle.y + offset.y)
-  if survey.flaws[i] == (Flaw {}) {
-    sketch.tag(text, center, 14.0, "#dcecf8", "#0e2a45")
-  } else {
-    sketch.tag(text, center, 14.0, "#22303c", "#fff3d6")
-  }
+  sketch.tag(text, center, 14.0, "#22303c", if is_explained { "#b4ecc0" } else { "#ffe3a1" })
 }
 
 fn side(distance: F64) -> F64 {
@@ -119,5 +135,5 @@ pub fn reading(flaw: Flaw) -> Text {
     parts.push("{flaw.drift.abs()} {if flaw.drift < 0 { "west" } else { "east" }}")
   }
 
-  if parts.is_empty() { "true" } else { parts.join(", ") }
+  if parts.is_empty() { "exact" } else { parts.join(", ") }
 }

@@ -1,13 +1,12 @@
 import ./sketch { Mark }
-import ../rules/faults { Faults }
 import ../rules/route { Route }
 
 const size = Dot(760.0, 460.0)
 const hook: List<Wall> = [Wall(:east, 3), Wall(:north, 2), Wall(:west, 3)]
 
-fn hook_picture(done: F64) -> Sketch {
+fn hook_picture(done: F64, dials: Faults = Faults {}) -> Sketch {
   survey = Survey { walls: hook, flaws: printer.print(Faults { slack_across: 5, skew: -1 }, hook) }
-  draw(size, Peg { x: 4, y: 3 }, survey, done)
+  draw(size, Peg { x: 4, y: 3 }, survey, dials, done)
 }
 
 fn line_in(picture: Sketch, wanted: Str) -> List<Dot> {
@@ -32,7 +31,14 @@ test "the concrete is drawn where it was laid, to the same scale as the plan" {
   picture = hook_picture(1.0)
   expect steps_of(picture, plan_color) == [(0, 0), (36, 0), (36, 24), (0, 24)]
   expect steps_of(picture, concrete) == [(0, 0), (36, 0), (34, 24), (3, 24)]
-  expect labels(picture) == ["N ↑", "A: true", "B: 2 west", "C: 5 short"]
+  expect labels(picture) == ["N ↑", "A: exact ✓", "B: 2 west", "C: 5 short"]
+}
+
+test "the forecast follows the dials, and ticks the walls that it explains" {
+  picture = hook_picture(1.0, dials: Faults { slack_across: 2, skew: -1 })
+  expect steps_of(picture, forecast_color) == [(0, 0), (36, 0), (34, 24), (0, 24)]
+  expect steps_of(picture, concrete) == [(0, 0), (36, 0), (34, 24), (3, 24)]
+  expect labels(picture) == ["N ↑", "A: exact ✓", "B: 2 west ✓", "C: 5 short"]
 }
 
 test "a test that's still printing has part of its concrete, and no readings" {
@@ -46,7 +52,7 @@ test "however far a print strays, it stays in the picture" (faults: Faults, pegs
   route.step(:east)
   for (x, y) in pegs { route.reach(Peg { x: x % 13, y: 1 + y % 8 }) }
   survey = Survey { walls: route.walls(), flaws: printer.print(faults, route.walls()) }
-  for dot in line_in(draw(size, route.start, survey, 1.0), concrete) {
+  for dot in line_in(draw(size, route.start, survey, faults, 1.0), concrete) {
     expect 0.0 < dot.x < size.x and 0.0 < dot.y < size.y
   }
 }

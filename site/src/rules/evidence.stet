@@ -30,3 +30,17 @@ pub fn weigh(job: Job, done: [Survey]) -> Evidence {
     }),
   }
 }
+
+// Why the dials can't be trusted yet.
+pub type Doubt = untested | unexplained(test: Size) | unsettled(Fault) | miscounted
+
+pub fn doubt(job: Job, done: [Survey], known: Evidence, dials: Faults) -> Doubt? {
+  if done.is_empty() { return :untested }
+  if done.find_last_where(survey => not survey.fits(dials)) is some(i) { return :unexplained(i) }
+  if job.suspect_list().first_where(fault => not known.settled.has(fault)) is some(fault) {
+    return :unsettled(fault)
+  }
+
+  if not job.allows(dials) { return :miscounted }
+  none
+}

@@ -21,3 +21,23 @@ test "two faults on one wall hide each other, until another test parts them" {
   expect after([muddled, [Wall(:east, 5)]])
     == Evidence { printer_count: 1, settled: [:slack_across, :slip_across] }
 }
+
+test "dials are beyond doubt only if they're right" (job: Job, seed: u16, plans: List<List<Wall>>) {
+  // The manor has too many printers to try every one as the dials.
+  if job == :manor { return }
+
+  faults = job.pick_printer(seed)
+  done = plans.map(walls => Survey { walls, flaws: printer.print(faults, walls) })
+  known = weigh(job, done)
+  trusted = job.printers().filter(dials => doubt(job, done, known, dials) is none)
+  expect trusted.is_empty() == (known.printer_count > 1)
+  expect trusted.all(dials => dials == faults)
+}
+
+test "dials that fit the tests are still in doubt if they name too many faults" {
+  walls: List<Wall> = [Wall(:east, 1), Wall(:north, 1), Wall(:west, 1)]
+  done = [Survey { walls, flaws: [Flaw {}, Flaw {}, Flaw { extra: -2 }] }]
+  known = weigh(:shed, done)
+  expect doubt(:shed, done, known, Faults { slack_across: 2, slack_along: 1 }) == :miscounted
+  expect doubt(:shed, done, known, Faults { slack_across: 2 }) is none
+}

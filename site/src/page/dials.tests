@@ -1,0 +1,55 @@
+import test_tabs { BrowserTab, css, wait }
+import ./helpers { draw, open_job }
+import ../rules/faults { Faults }
+
+with test_tabs
+
+fn advice(tab: BrowserTab) -> Text { tab.texts(css(".advice")).join("") }
+
+fn measured(tab: BrowserTab) -> List<Text> { tab.texts(css(".name:has(.badge) strong")) }
+
+test "the advice leads from the first test to a full diagnosis" {
+  tab = open_job(:barn, Faults { slack_across: 3, slip_across: 2 })
+  expect advice(tab).starts_with("Start with a test.") and measured(tab).is_empty()
+
+  tab.click("Long wall")
+  tab.click("Print test for 8")
+  expect advice(tab).starts_with("The dials don’t explain test 1 yet.")
+  expect measured(tab) == ["East–west slip"]
+
+  tab.type("East–west slip", "2")
+  expect advice(tab)
+    == "The dials explain your tests, but 6 printers would lay the same walls. "
+      + "East–west slack is still open, and the hairpin shows it up."
+
+  tab.click("Hairpin")
+  tab.click("Print test for 8")
+  expect advice(tab).starts_with("The dials don’t explain test 2 yet.")
+  tab.type("East–west slack", "3")
+  expect advice(tab).ends_with("Go ahead!")
+}
+
+test "each dial says what it claims, and keeps its setting after a reload" {
+  tab = open_job(:mill, Faults { slack_across: 1, skew: 1, gearing: 1 })
+  tab.type("North–south slack", "1")
+  tab.type("Skew", "-2")
+  tab.type("Wrong gear", "2")
+  tab.reload()
+  expect tab.texts(css(".size")) == ["0", "1", "−2", "+2"]
+  expect tab.texts(css(".dial small")) == [
+    "Loses steps each time this motor turns back.",
+    "Loses 1 step each time this motor turns back.",
+    "Drifts 2 steps west on each square north.",
+    "Makes every square 2 steps too long.",
+  ]
+}
+
+test "a test settles nothing until it has printed" {
+  tab = open_job(:shed, Faults { slack_along: 2 })
+  tab.set_reduced_motion(false)
+  draw(tab, "up right down enter")
+  wait(500ms)
+  expect measured(tab).is_empty() and advice(tab) == "Printing…"
+  wait(2s)
+  expect measured(tab) == ["East–west slack", "North–south slack"]
+}
