@@ -43,8 +43,14 @@ body { background: none; }
 .toolbar { display: flex; flex-wrap: wrap; align-items: center; gap: 0.5rem; padding: 0.7rem 1rem; }
 .toolbar > p { flex: 1 1 9rem; margin: 0; }
 
-.floor { display: grid; grid-template-columns: minmax(0, 1fr) 25rem; align-items: start; gap: 1rem; }
-.floor > aside { display: grid; gap: 1rem; }
+.floor {
+  display: grid;
+  grid-template: auto 1fr / minmax(0, 1fr) 25rem;
+  align-items: start;
+  gap: 1rem;
+}
+
+.floor > aside { display: grid; grid-row: span 2; gap: 1rem; }
 .panel > header { display: flex; align-items: baseline; justify-content: space-between; gap: 1rem; }
 .panel h2 { font-family: var(--font-heading); font-size: 1.2rem; }
 
@@ -59,6 +65,9 @@ body { background: none; }
 .legend .forecast::before { border-top: 3px solid #f2661f; }
 .legend .concrete::before { border-top: 8px solid #bdb39e; border-radius: 4px; }
 
+.tape { padding: 0.8rem 1rem 1rem; }
+.tape > header { margin-bottom: 0.5rem; }
+
 .hopper { display: grid; gap: 0.4rem; padding: 0.8rem 1rem; }
 .gauge { display: flex; gap: 2px; }
 .gauge span { flex: 1; height: 0.8rem; border-radius: 2px; background: var(--muted); transition: background 400ms; }
@@ -66,5 +75,6 @@ body { background: none; }
 .gauge .par { margin-left: 4px; box-shadow: -4px 0 0 -1px var(--primary); }
 
 @media (max-width: 60rem) {
-  .floor { grid-template-columns: minmax(0, 1fr); }
+  .floor { grid-template: none / minmax(0, 1fr); }
+  .floor > aside { grid-row: auto; }
 }

@@ -3,6 +3,7 @@ import icons { Icon }
 import ./bench { Bench }
 import ./dials { Dials }
 import ./game
+import ./tape { Tape }
 import ./words
 import ../rules/evidence
 import ../rules/jobs { Job }
@@ -47,6 +48,7 @@ view Floor(visit: Visit) {
       <Hopper visit={visit}/>
       <Dials visit={visit} known={@known} doubt={@doubt} is_printing={@printed < 1.0}></Dials>
     </aside>
+    <Tape surveys={@read} dials={visit.dials}/>
   </div>
 }
 
