@@ -24,3 +24,5 @@ pub fn buy_test(job: Job, route: Route) -> Size? {
 pub fn turn_dial(job: Job, fault: Fault, size: Int) {
   @saved.change(it => it.turn_dial(job, fault, size))
 }
+
+pub fn print_cottage(job: Job) { @saved.change(it => it.print_cottage(job)) }

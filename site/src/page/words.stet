@@ -2,6 +2,7 @@
 import ../rules/evidence { Doubt, Evidence }
 import ../rules/faults { Fault }
 import ../rules/jobs { Job }
+import ../rules/progress { Star }
 import ../rules/shapes { shape_for }
 import ../rules/visit { Visit }
 
@@ -53,5 +54,34 @@ pub fn advice(visit: Visit, known: Evidence, doubt: Doubt?) -> Text {
       + "and the {shape_for(fault).title.lower_ascii()} shows it up."
     :miscounted => "The dials name {visit.dials.present().size.with_noun("fault", "faults")}, "
       + "but this printer has {visit.job.fault_count}."
+  }
+}
+
+pub fn warning(doubt: Doubt) -> Text {
+  match doubt {
+    :untested => "You haven’t printed a test yet."
+    :unexplained(test) => "The dials don’t explain test {test + 1}."
+    :unsettled(fault) => "{fault.title} is still a guess."
+    :miscounted => "The dials name the wrong number of faults."
+  }
+}
+
+pub table symptom(fault: Fault) -> Str {
+  :slack_across or :slack_along => "Every other course steps out, so the walls are ribbed."
+  :skew                         => "The corners aren’t square."
+  :slip_across or :slip_along   => "The long walls are the wrong length, so the courses sway."
+  :gearing                      => "The cottage is the wrong size for its roof."
+}
+
+pub fn award(star: Star, visit: Visit, is_earned: Bool) -> Text {
+  (spent, par) = (visit.spent(), visit.job.par)
+  match star {
+    :true_cottage => "A straight cottage"
+    :first_try if is_earned => "Right first time"
+    :first_try => "It took {visit.attempts.size} cottages. Get it right first time for a star."
+    :within_par if is_earned => "Proved with {spent} squares of concrete, and par is {par}"
+    :within_par if spent > par => "You used {spent} squares of concrete. "
+      + "Draw your own tests, and leave no doubt with {par}, for a star."
+    :within_par => "Your tests left some doubt. Leave none, with {par} squares, for a star."
   }
 }

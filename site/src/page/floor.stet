@@ -1,0 +1,67 @@
+// The workshop floor, where a printer is tested and diagnosed.
+import icons { Icon }
+import widgets/dialog
+import ./bench { Bench }
+import ./dials { Dials }
+import ./tape { Tape }
+import ./words
+import ../rules/evidence
+import ../rules/visit { Visit }
+
+pub view Floor(visit: Visit, on.build) {
+  var printed = 1.0
+  live surveys = evidence.surveys(visit)
+  live job = visit.job
+
+  // A test says nothing until it has finished printing.
+  live read_count = if @printed < 1.0 { max(@surveys.size - 1, 0) } else { @surveys.size }
+  live read = @surveys[..@read_count].map(survey => survey)
+  live known = evidence.weigh(@job, @read)
+  live doubt = evidence.doubt(@job, @read, @known, visit.dials)
+
+  action ask_to_build() {
+    skip if running
+
+    if @doubt is some(reason) {
+      is_sure = await dialog.confirm(
+        "Print the cottage anyway?",
+        detail: "{words.warning(reason)} A crooked cottage costs a star.",
+        accept: "Print anyway",
+        decline: "Not yet",
+      )
+      if not is_sure { return }
+    }
+
+    await on.build()
+  }
+
+  <div class="floor">
+    <Bench visit={visit} surveys={@surveys} printed={edit @printed}/>
+    <aside>
+      <Hopper visit={visit}/>
+      <Dials visit={visit} known={@known} doubt={@doubt} is_printing={@printed < 1.0}>
+        <button class.primary={@doubt is none} disabled={@printed < 1.0} on.click={ask_to_build()}>
+          <Icon name={icons.house}/>"Print the cottage"
+        </button>
+      </Dials>
+    </aside>
+    <Tape surveys={@read} dials={visit.dials}/>
+  </div>
+}
+
+view Hopper(visit: Visit) {
+  live job = visit.job
+
+  <section class="panel hopper" aria-label="Test concrete">
+    <header>
+      <h2>"Test concrete"</h2>
+      <strong class="number">"{visit.concrete} of {@job.budget} left"</strong>
+    </header>
+    <div class="gauge" aria-hidden="true">
+      for i in 0..@job.budget {
+        <span class.full={i < visit.concrete} class.par={i == @job.budget - @job.par}></span>
+      }
+    </div>
+    <small class="muted">"A test costs 1 for each square of its length. Par is {@job.par}."</small>
+  </section>
+}

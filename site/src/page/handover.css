@@ -1,0 +1,20 @@
+.handover { display: grid; grid-template-columns: minmax(0, 1fr) 25rem; align-items: start; gap: 1rem; }
+
+.verdict { display: grid; gap: 0.75rem; padding: 1.4rem; font-size: 1rem; }
+.verdict h2 { font-size: 1.9rem; outline: none; }
+.verdict p { margin: 0; }
+.verdict progress { width: 100%; }
+.verdict :global(.stars) { font-size: 2.2rem; }
+.verdict ul { display: grid; gap: 0.5rem; margin: 0 0 0.4rem; padding: 0; list-style: none; }
+.verdict li { margin: 0; }
+
+.findings li { display: grid; padding-left: 0.7rem; border-left: 3px solid var(--primary); }
+
+.verdict .awards { padding-top: 0.9rem; border-top: 1px solid var(--border); font-size: 0.9rem; }
+.awards li { display: grid; grid-template-columns: auto 1fr; align-items: baseline; gap: 0.5rem; }
+.awards li:not(.earned) { color: var(--muted-foreground); }
+.awards .earned span { color: var(--foreground); }
+
+@media (max-width: 60rem) {
+  .handover { grid-template-columns: minmax(0, 1fr); }
+}

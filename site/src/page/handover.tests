@@ -1,0 +1,73 @@
+import test_tabs { BrowserTab, css, role, wait }
+import ./helpers { draw, open_job }
+import ../rules/faults { Faults }
+
+with test_tabs
+
+// The lodge, with a test of par length printed and the dials set to match it.
+fn diagnosed_lodge() -> BrowserTab {
+  tab = open_job(:lodge, Faults { slack_across: 4, skew: -1 })
+  draw(tab, "right up left enter")
+  tab.type("East–west slack", "4")
+  tab.type("Skew", "-1")
+  tab
+}
+
+test "a diagnosis within par earns three stars, and straightens the cottage in the lane" {
+  tab = diagnosed_lodge()
+  tab.click("Print the cottage")
+  expect tab.is_visible(role(:img, "Skew-Whiff Lodge, standing straight"))
+  expect tab.is_visible(role(:img, "3 of 3 stars"))
+  expect tab.texts(css(".findings strong")) == ["East–west slack, 4", "Skew, −1"]
+  expect tab.texts(css(".awards li"))[2] == "Proved with 3 squares of concrete, and par is 3"
+
+  tab.click("Next: The Long Barn")
+  expect tab.is_visible("24 of 24 left") and tab.is_visible("East–west slip")
+  tab.click("The lane")
+  expect tab.is_visible("1 of 6 cottages stand straight")
+  expect tab.count(role(:img, "A straight cottage")) == 1
+  expect tab.has_text(css(".job:has([aria-label='3 of 3 stars']) h3"), "Skew-Whiff Lodge")
+}
+
+test "a doubtful diagnosis asks first, and a crooked cottage can be tried again" {
+  tab = diagnosed_lodge()
+  tab.type("East–west slack", "1")
+  tab.click("Print the cottage")
+  expect tab.has_text(role(:dialog), "The dials don’t explain test 1.")
+  tab.click("Not yet")
+  tab.click("Print the cottage")
+  tab.click("Print anyway")
+  expect tab.is_visible(role(:img, "Skew-Whiff Lodge, standing crooked"))
+  expect tab.has_text(css(".verdict"), "The worst corner is 3 steps off the plan.")
+  expect tab.texts(css(".findings strong")) == ["The dial for east–west slack"]
+
+  tab.click("Back to the dials")
+  tab.type("East–west slack", "4")
+  tab.click("Print the cottage")
+  expect tab.is_visible(role(:img, "2 of 3 stars"))
+  expect tab.texts(css(".awards li:not(.earned)"))
+    == ["It took 2 cottages. Get it right first time for a star."]
+}
+
+test "the verdict waits for the printing, which can be skipped" {
+  tab = diagnosed_lodge()
+  tab.set_reduced_motion(false)
+  tab.set_frame_rate(4)
+  tab.click("Print the cottage")
+  wait(2s)
+  expect tab.is_visible("Course 4 of 14, with your corrections.")
+  expect not tab.is_visible("Straight as a die!")
+  tab.click("Skip to the end")
+  wait(1s)
+  expect tab.is_visible("Straight as a die!")
+}
+
+test "a finished job stays finished until it's played again, and keeps its stars" {
+  tab = diagnosed_lodge()
+  tab.click("Print the cottage")
+  tab.reload()
+  tab.click("Play again, with new faults")
+  expect tab.is_visible("24 of 24 left") and tab.texts(css(".size")) == ["0", "0"]
+  tab.click("The lane")
+  expect tab.count(role(:img, "3 of 3 stars")) == 1
+}
