@@ -73,3 +73,23 @@ test "two windows spend from the same concrete" {
   expect second.is_visible(role(:img, "Test 2, as it was printed"))
   expect concrete_left(first) == "15 of 24 left" and concrete_left(second) == "15 of 24 left"
 }
+
+// The color in the middle of the bed's canvas, a little below its center line.
+fn middle_color(tab: BrowserTab) -> (Int, Int, Int) {
+  box = tab.bounding_box(css(".bed"))
+  color = tab.color_at(css(".bed"), box.width * 0.52, box.height * 0.5 + 3.5)
+  (color.r, color.g, color.b)
+}
+
+test "the concrete is painted on the canvas, and again after the window changes size" {
+  tab = open_barn()
+  expect middle_color(tab) != (216, 208, 190)
+  tab.click("Long wall")
+  tab.click("Print test for 8")
+  expect middle_color(tab) == (216, 208, 190)
+  tab.resize(390, 800)
+  wait(100ms)
+  tab.resize(1280, 800)
+  wait(100ms)
+  expect middle_color(tab) == (216, 208, 190)
+}

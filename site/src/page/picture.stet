@@ -12,6 +12,8 @@ pub view Picture(sketch: Sketch, ...canvas) {
   task repaint {
     restart on sketch, @surface
 
+    // A canvas is wiped when its size changes, so that has to happen first.
+    await next_draw()
     if @surface?.get_context("2d") is some(pen) { paint(pen, sketch) }
   }
 
