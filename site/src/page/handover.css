@@ -1,8 +1,8 @@
 .handover { display: grid; grid-template-columns: minmax(0, 1fr) 25rem; align-items: start; gap: 1rem; }
 
-.verdict { display: grid; gap: 0.75rem; padding: 1.4rem; font-size: 1rem; }
-.verdict h2 { font-size: 1.9rem; outline: none; }
-.verdict p { margin: 0; }
+.verdict { display: grid; gap: 0.75rem; padding: 1.4rem; }
+.verdict h2 { font-size: 1.9rem; margin: 0; outline: none; }
+.verdict p { margin: 0; font-size: 1rem; }
 .verdict progress { width: 100%; }
 .verdict :global(.stars) { font-size: 2.2rem; }
 .verdict ul { display: grid; gap: 0.5rem; margin: 0 0 0.4rem; padding: 0; list-style: none; }

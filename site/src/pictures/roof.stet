@@ -53,8 +53,7 @@ fn Roof.slope(self, edit sketch: Sketch, color: Str) {
   edge = [(-1.0, 0.0), (1.0, 0.0), (1.0, 1.0), (-1.0, 1.0)].map(((x, up)) => @on_slope(x, up))
   sketch.shape(@dots(edge), color)
   for row in 0..6 { @tiles(edit sketch, row) }
-  sketch.line(@dots(edge[..3]), "#5b4636", @camera.scale * 0.16)
-  sketch.line(@dots(edge[2..]), "rgb(60 30 20 / 0.45)", @camera.scale * 0.16)
+  sketch.line(@dots(edge + [edge[0]]), "#5b4636", @camera.scale * 0.14)
 }
 
 fn Roof.tiles(self, edit sketch: Sketch, row: Int) {

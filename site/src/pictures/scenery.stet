@@ -6,14 +6,14 @@ import ../rules/cottage { Design }
 pub fn countryside(size: Dot, camera: Camera) -> Sketch {
   var sketch = Sketch(size, "#c4e4f0")
   (middle, unit) = (camera.anchor.x, size.y / 100.0)
-  for (across, down, width) in [(-62.0, 13.0, 9.0), (52.0, 20.0, 12.0), (98.0, 9.0, 8.0)] {
+  for (across, down, width) in [(-52.0, 13.0, 9.0), (50.0, 18.0, 11.0), (98.0, 9.0, 8.0)] {
     cloud(edit sketch, Dot(middle + across * unit, down * unit), width * unit)
   }
 
   hills(edit sketch, 38.0, 4.0, 5.0, "#d8edf0")
   hills(edit sketch, 49.0, 4.0, 1.0, "#bcd9b4")
   hills(edit sketch, 55.0, 2.0, 3.4, "#a8cd8e")
-  for (across, down, height) in [(-64.0, 61.0, 15.0), (-55.0, 60.0, 10.0), (63.0, 61.0, 18.0)] {
+  for (across, down, height) in [(-60.0, 61.0, 15.0), (-52.0, 59.0, 10.0), (59.0, 61.0, 18.0)] {
     tree(edit sketch, Dot(middle + across * unit, down * unit), height * unit)
   }
 
