@@ -4,11 +4,13 @@ import widgets/dialog
 import ./floor { Floor }
 import ./game
 import ./handover { Handover }
+import ./help { Help }
 import ./words
 import ../rules/jobs { Job }
 
 pub view Workshop(job: Job) {
   var has_just_built = false
+  var is_help_open = false
 
   live visit = game.so_far.visit(job)
   live built = @visit?.latest_cottage()
@@ -30,6 +32,18 @@ pub view Workshop(job: Job) {
     @has_just_built = false
   }
 
+  action ask_to_start_over() {
+    skip if running
+
+    is_sure = await dialog.confirm(
+      "Send for a new printer?",
+      detail: "It comes with new faults and fresh concrete. This one’s tests are thrown away.",
+      accept: "Start again",
+      decline: "Keep this one",
+    )
+    if is_sure { start_over() }
+  }
+
   <title>"{job.title} · The Crooked House Printer"</title>
   <main class="workshop">
     <header id="top">
@@ -38,6 +52,12 @@ pub view Workshop(job: Job) {
         <h1>{job.title}</h1>
         <p>{words.story(job)}</p>
       </hgroup>
+      <button class="ghost" on.click={@is_help_open = true}>
+        <Icon name={icons.book_open}/>"How to play"
+      </button>
+      <button class="ghost" on.click={ask_to_start_over()}>
+        <Icon name={icons.refresh_cw}/>"New printer"
+      </button>
     </header>
     if @visit is some(visit) {
       if @built is some(built) and (built.is_true or @has_just_built) {
@@ -52,6 +72,7 @@ pub view Workshop(job: Job) {
         <Floor visit={visit} on.build={build()}/>
       }
     }
+    if @is_help_open { <Help on.close={@is_help_open = false}/> }
     <dialog.ConfirmDialog/>
   </main>
 }

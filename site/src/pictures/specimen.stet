@@ -16,7 +16,7 @@ const share_for_zoom = 0.15
 
 // `done` is how much of the test has been printed, from 0 to 1. The orange line is the
 // forecast: where the concrete would be if the dials were right.
-pub fn draw(size: Dot, start: Peg, survey: Survey, dials: Faults, done: F64) -> Sketch {
+pub fn draw(size: Dot, start: Peg, survey: Survey, dials: Faults?, done: F64) -> Sketch {
   planned = places(start, survey.walls, List.filled(survey.walls.size, Flaw {}))
   laid = places(start, survey.walls, survey.flaws)
   frame = between(Frame.whole_bed(size), close_up(size, planned + laid), done / share_for_zoom)
@@ -25,20 +25,23 @@ pub fn draw(size: Dot, start: Peg, survey: Survey, dials: Faults, done: F64) -> 
   var sketch = bed.grid(frame)
   pour(edit sketch, trail, frame.cell * 0.1 + 9.0)
   sketch.line(planned.map(place => frame.dot(place)), plan_color, 2.5, dash: 6.0)
-  forecast = printer.print(dials, survey.walls)
-  if done >= 1.0 {
-    expected = places(start, survey.walls, forecast).map(place => frame.dot(place))
+  sketch.disc(trail[0], 7.0, plan_color)
+  sketch.disc(trail[0], 4.0, bed.paper)
+  if done < 1.0 {
+    nozzle(edit sketch, trail[trail.size - 1], frame.cell)
+    return sketch
+  }
+
+  forecast = dials.map(guess => printer.print(guess, survey.walls))
+  if forecast is some(flaws) {
+    expected = places(start, survey.walls, flaws).map(place => frame.dot(place))
     sketch.disc(trail[trail.size - 1], 8.0, "#857c6a")
     sketch.line(expected, forecast_color, 3.5)
     sketch.disc(expected[expected.size - 1], 5.5, forecast_color)
   }
 
-  sketch.disc(trail[0], 7.0, plan_color)
-  sketch.disc(trail[0], 4.0, bed.paper)
-  if done < 1.0 {
-    nozzle(edit sketch, trail[trail.size - 1], frame.cell)
-  } else {
-    for i in 0..survey.walls.size { label(edit sketch, frame, trail, survey, i, forecast[i]) }
+  for i, flaw in survey.flaws {
+    label(edit sketch, frame, trail, survey, i, forecast?.get(i) == flaw)
   }
 
   sketch
@@ -95,11 +98,10 @@ fn label(
   corners: [Dot],
   survey: Survey,
   i: Size,
-  forecast: Flaw,
+  is_explained: Bool,
 ) {
   (wall, middle) = (survey.walls[i], (corners[i] + corners[i + 1]) / 2.0)
   is_cramped = survey.walls.size > 6 and F64(wall.squares) * frame.cell < 110.0
-  is_explained = survey.flaws[i] == forecast
   words = if is_cramped { letter(i) } else { "{letter(i)}: {reading(survey.flaws[i])}" }
   text = if is_explained { "{words} ✓" } else { words }
   (outward, gap) = (middle - frame.size / 2.0, frame.cell * 0.08 + 14.0)
