@@ -66,6 +66,8 @@ body { background: none; }
 .legend .concrete::before { border-top: 8px solid #bdb39e; border-radius: 4px; }
 
 .tape { padding: 0.8rem 1rem 1rem; }
+.tape table { width: 100% !important; min-width: 0 !important; table-layout: auto; }
+.tape :is(th, td, .badge) { white-space: normal; }
 .tape > header { margin-bottom: 0.5rem; }
 
 .hopper { display: grid; gap: 0.4rem; padding: 0.8rem 1rem; }
@@ -77,4 +79,21 @@ body { background: none; }
 @media (max-width: 60rem) {
   .floor { grid-template: none / minmax(0, 1fr); }
   .floor > aside { grid-row: auto; }
+}
+
+@media (max-width: 37.5rem) {
+  .workshop > header { gap: 0.3rem 0; justify-content: space-between; }
+  .workshop > header > .ghost { padding-inline: 0.4rem; }
+  .toolbar > .primary { flex-basis: 100%; }
+  .workshop hgroup { order: 1; flex-basis: 100%; }
+}
+
+/* On a phone the dials are below the test, so its picture stays in view while they're turned. */
+@media (max-width: 37.5rem) and (min-height: 37rem) {
+  .floor { display: block; }
+  .floor > aside { margin-bottom: 1rem; }
+  .bench, .bench [role=tabpanel] { display: contents; }
+  .bench .bed { border-radius: 12px; }
+  .bench .toolbar { padding-inline: 0; }
+  .specimen { position: sticky; top: 0; z-index: 5; }
 }

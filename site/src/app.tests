@@ -1,4 +1,4 @@
-import test_tabs { css, open_tab, role }
+import test_tabs { css, open_tab, role, wait }
 
 with test_tabs
 
@@ -24,4 +24,23 @@ test "a job opens from the lane, and both its link and Back return there" {
 
 test "an address with no such job shows the lane" {
   expect open_tab("/?job=castle").is_visible("Crooked Lane")
+}
+
+test "every screen fits a phone, and the test stays in view while a dial is turned" {
+  tab = open_tab("/")
+  tab.resize(360, 740)
+  expect not tab.overflows_horizontally(css("html"))
+
+  tab.visit("/?job=manor")
+  tab.click("Hairpin")
+  tab.click("Print test for 8")
+  wait(3s)
+  tab.scroll_by(css("html"), 0.0, 600.0)
+  expect tab.bounding_box(css(".specimen")).y == 0.0
+  expect not tab.overflows_horizontally(css("html"))
+
+  tab.click("Print the cottage")
+  tab.click("Print anyway")
+  tab.click("Skip to the end")
+  expect not tab.overflows_horizontally(css("html"))
 }

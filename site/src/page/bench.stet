@@ -96,7 +96,7 @@ pub view Bench(visit: Visit, surveys: List<Survey>, edit printed: F64) {
         :printed(i) => {
           done = if i == surveys.size - 1 { @printed } else { 1.0 }
           <Picture
-            class="bed"
+            class="bed specimen"
             sketch={specimen.draw(@size, visit.tests[i].start, surveys[i], visit.dials, done)}
             role="img"
             aria-label="Test {i + 1}, as it was printed"

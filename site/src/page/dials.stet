@@ -17,6 +17,7 @@ pub view Dials(visit: Visit, known: Evidence, doubt: Doubt?, is_printing: Bool, 
         fault={fault}
         size={visit.dials.size(fault)}
         is_settled={known.settled.has(fault)}
+        blamed={ruled_out(visit, fault)}
         on.turn={game.turn_dial(visit.job, fault, value)}
       />
     }
@@ -27,11 +28,19 @@ pub view Dials(visit: Visit, known: Evidence, doubt: Doubt?, is_printing: Bool, 
   </section>
 }
 
-view Dial(fault: Fault, size: Int, is_settled: Bool, on.turn: Int) {
+// The setting that the inspector blamed for the last cottage.
+fn ruled_out(visit: Visit, fault: Fault) -> Int? {
+  if visit.wrong_dials().has(fault) { visit.attempts.last()?.size(fault) } else { none }
+}
+
+view Dial(fault: Fault, size: Int, is_settled: Bool, blamed: Int?, on.turn: Int) {
   <div class="dial" class.named={size != 0}>
     <div class="name">
       <strong>{fault.title}</strong>
       if is_settled { <span class="badge">"Tested"</span> }
+      if blamed is some(wrong) {
+        <span class="badge warning">"Not {words.signed(fault, wrong)}"</span>
+      }
     </div>
     <input
       type="range"

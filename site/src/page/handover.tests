@@ -43,6 +43,7 @@ test "a doubtful diagnosis asks first, and a crooked cottage can be tried again"
 
   tab.click("Back to the dials")
   tab.type("East–west slack", "4")
+  expect tab.texts(css(".dial .warning")) == ["Not 1"]
   tab.click("Print the cottage")
   expect tab.is_visible(role(:img, "2 of 3 stars"))
   expect tab.texts(css(".awards li:not(.earned)"))

@@ -44,7 +44,7 @@ pub fn Sketch.tag(edit self, text: Str, center: Dot, size: F64, color: Str, back
 }
 
 // This is a guess that errs on the wide side, since a sketch has no fonts to measure.
-pub fn tag_width(text: Str, size: F64) -> F64 { (F64(text.char_count()) * 0.56 + 1.0) * size }
+pub fn tag_width(text: Str, size: F64) -> F64 { (F64(text.char_count()) * 0.58 + 1.0) * size }
 
 // The beginning of a line through `dots`, where a `share` of 1 is all of it.
 pub fn first_part(dots: [Dot], share: F64) -> List<Dot> {
