@@ -5,6 +5,7 @@ import ../rules/jobs { Job }
 import ../rules/progress { Star }
 import ../rules/shapes { shape_for }
 import ../rules/visit { Visit }
+import ../rules/walls
 
 pub table story(job: Job) -> Str {
   :shed   => "The walls have come out ribbed, like a knitted jumper. A belt must be loose."
@@ -50,11 +51,17 @@ pub fn advice(visit: Visit, known: Evidence, doubt: Doubt?) -> Text {
     :unexplained(test) => "The dials don’t explain test {test + 1} yet. "
       + "Turn them until the orange line follows the concrete, and every wall has a tick."
     :unsettled(fault) => "The dials explain your tests, but {known.printer_count.with_commas()} "
-      + "printers would lay the same walls. {fault.title} is still open, "
-      + "and the {shape_for(fault).title.lower_ascii()} shows it up."
+      + "printers would lay the same walls. {fault.title} is still open, and {remedy(visit, fault)}."
     :miscounted => "The dials name {visit.dials.present().size.with_noun("fault", "faults")}, "
       + "but this printer has {visit.job.fault_count}."
   }
+}
+
+fn remedy(visit: Visit, fault: Fault) -> Text {
+  shape = shape_for(fault)
+  if visit.concrete == 0 { return "there’s no concrete left" }
+  if visit.concrete < walls.length(shape.walls()) { return "you can’t afford its built-in shape" }
+  "the {shape.title.lower_ascii()} shows it up"
 }
 
 pub fn warning(doubt: Doubt) -> Text {

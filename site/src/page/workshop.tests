@@ -26,3 +26,55 @@ test "a new printer asks first, and then clears the tests and the dials" {
   expect tab.is_visible("30 of 30 left") and tab.is_visible("Nothing drawn")
   expect tab.texts(role(:tab)) == ["New test"] and tab.texts(css(".size")) == ["0", "0"]
 }
+
+test "one spiral of par length measures all six suspects at the manor" {
+  faults = Faults { slack_across: 5, skew: -2, slip_across: 3, slip_along: 1, gearing: 2 }
+  tab = open_job(:manor, faults)
+  draw(tab, "right right right right right up up up up up left down enter")
+  expect tab.texts(css(".tape tbody td:nth-child(3)"))
+    == ["7 long", "9 long, 10 west", "3 short", "2 long, 2 east"]
+  expect tab.count(css(".dial .badge")) == 6
+
+  for fault in faults.present() { tab.type(fault.title, "{faults.size(fault)}") }
+  tab.click("Print the cottage")
+  expect tab.is_visible(role(:img, "3 of 3 stars")) and tab.is_visible("See the whole lane")
+}
+
+test "a job can be finished with no concrete left" {
+  tab = open_job(:barn, Faults { slack_across: 1, slip_across: 2 })
+  for _ in 0..3 {
+    tab.click("Long wall")
+    tab.click("Print test for 8")
+  }
+
+  tab.type("East–west slip", "2")
+  tab.type("East–west slack", "1")
+  expect tab.has_text(
+    css(".advice"),
+    "East–west slack is still open, and there’s no concrete left.",
+  )
+  tab.click("Print the cottage")
+  tab.click("Print anyway")
+  expect tab.is_visible(role(:img, "2 of 3 stars"))
+}
+
+test "a saved game that can't be read gives way to a new one" {
+  tab = open_job(:shed, Faults { slack_along: 2 })
+  tab.store(:local, "crooked-house", `{"visits": [["shed", {"concrete": 999}]]}`)
+  tab.reload()
+  expect tab.is_visible("30 of 30 left")
+}
+
+test "the game goes on if the browser can't save it" {
+  tab = open_job(:shed, Faults { slack_along: 2 })
+  tab.set_storage_full(true)
+  draw(tab, "up right down enter")
+  expect tab.is_visible("27 of 30 left") and tab.is_visible("Test 1")
+}
+
+test "nothing that's clicked or typed at random makes the page panic" {
+  set_time_limit(120s)
+  tab = open_job(:mill, Faults { slack_along: 2, skew: 1, gearing: -1 })
+  draw(tab, "up right down enter")
+  tab.run_random_steps(60)
+}
