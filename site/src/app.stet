@@ -8,4 +8,4 @@ view Home(job: Job? = none) at "/" {
   if job is some(chosen) { <Workshop job={chosen} key={chosen}/> } else { <Lane/> }
 }
 
-view Lost(error: CallError) at else { <Lane/> }
+view Lost(_: CallError) at else { <Lane/> }

@@ -44,3 +44,13 @@ test "every screen fits a phone, and the test stays in view while a dial is turn
   tab.click("Skip to the end")
   expect not tab.overflows_horizontally(css("html"))
 }
+
+test "once every job is done, the printer on the first screen runs true" {
+  tab = open_tab("/")
+  expect tab.is_visible(role(:img, "A giant nozzle prints a swaying cottage"))
+  best = `[["shed", 3], ["lodge", 1], ["barn", 2], ["corner", 2], ["mill", 2], ["manor", 1]]`
+  tab.store(:local, "crooked-house", "\{\"best\": {best}}")
+  expect tab.is_visible("6 of 6 cottages stand straight")
+  expect tab.is_visible(role(:img, "A giant nozzle prints a straight cottage"))
+  expect tab.count(css(".job .earned")) == 11
+}

@@ -113,7 +113,7 @@ fn pressed(draft: Route?, peg: Peg) -> Route {
   route
 }
 
-fn stepped(draft: Route?, heading: Heading) -> Route {
+fn stepped(take draft: Route?, heading: Heading) -> Route {
   var route = draft else Route(home)
   route.step(heading)
   route

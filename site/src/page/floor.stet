@@ -15,7 +15,7 @@ pub view Floor(visit: Visit, on.build) {
 
   // A test says nothing until it has finished printing.
   live read_count = if @printed < 1.0 { max(@surveys.size - 1, 0) } else { @surveys.size }
-  live read = @surveys[..@read_count].map(survey => survey)
+  live read: List<evidence.Survey> = @surveys[..@read_count]
   live known = evidence.weigh(@job, @read)
   live doubt = evidence.doubt(@job, @read, @known, visit.dials)
 
@@ -23,9 +23,10 @@ pub view Floor(visit: Visit, on.build) {
     skip if running
 
     if @doubt is some(reason) {
+      stakes = if visit.attempts.is_empty() { " A crooked cottage costs a star." } else { "" }
       is_sure = await dialog.confirm(
         "Print the cottage anyway?",
-        detail: "{words.warning(reason)} A crooked cottage costs a star.",
+        detail: "{words.warning(reason)}{stakes}",
         accept: "Print anyway",
         decline: "Not yet",
       )

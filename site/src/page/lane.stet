@@ -40,9 +40,14 @@ fn is_mended(job: Job) -> Bool { game.so_far.best_stars(job) > 0 }
 
 view Hero() {
   var done = 1.0
-  live built =
-    cottage.build(cottage.design_for(:corner), Faults { slip_across: 1, slack_along: 1 }, Faults {})
   live next_job = Job.all.first_where(job => not is_mended(job))
+  live faults = if @next_job is none {
+    Faults {}
+  } else {
+    Faults { slip_across: 1, slack_along: 1 }
+  }
+
+  live built = cottage.build(cottage.design_for(:corner), @faults, Faults {})
 
   task print_once { await playback.play(9.0, share => @done = 0.2 + 0.8 * share) }
 
@@ -50,7 +55,7 @@ view Hero() {
     <Picture
       sketch={site.draw(:lodge, @built, Dot(1500.0, 460.0), done: @done, middle: 0.68)}
       role="img"
-      aria-label="A giant nozzle prints a cottage whose walls sway from side to side"
+      aria-label="A giant nozzle prints a {if @built.is_true { "straight" } else { "swaying" }} cottage"
     />
     <div class="pitch">
       <h1>"The " <span class="crooked">"Crooked"</span> " House Printer"</h1>

@@ -20,6 +20,8 @@ pub fn stars(visit: Visit) -> List<Star> {
 }
 
 pub type Progress { visits: Map<Job, Visit> = Map(), best: Map<Job, Int> = Map() }
+  claim every job, visit in @visits { visit.job == job }
+
 pub Progress is Json
 
 pub fn Progress.new() -> Progress { Progress {} }
@@ -34,6 +36,11 @@ pub fn Progress.start(edit self, job: Job, seed: Int) {
 }
 
 pub fn Progress.buy_test(edit self, job: Job, route: Route) -> Bool {
+  // A test is charged to its own job, by its length.
+  claim if result {
+    @visits[job].concrete == (old @visits)[job].concrete - route.length()
+  }
+
   if edit @visits.get(job) is some(visit) { visit.buy_test(route) } else { false }
 }
 
