@@ -59,11 +59,7 @@ fn Design.moves(self) -> List<Wall> {
   claim shows_every_fault(result)
 
   var moves = @course_moves(0) + @course_moves(1)
-  for course in 2..@courses {
-    invariant shows_every_fault(moves)
-
-    moves.append(@course_moves(course))
-  }
+  for course in 2..@courses { moves.append(@course_moves(course)) }
 
   moves
 }

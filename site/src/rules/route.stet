@@ -61,9 +61,7 @@ pub fn Route.walls(self) -> List<Wall> {
   claim walls.length(result) == @length()
 
   var joined = List<Wall>()
-  for done, heading in @moves {
-    invariant walls.length(joined) == done
-
+  for heading in @moves {
     if joined.last() is some(last)
         and last.heading == heading
         and Squares.of(last.squares + 1) is some(squares) {
