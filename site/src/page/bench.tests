@@ -11,6 +11,7 @@ fn concrete_left(tab: BrowserTab) -> Text { tab.texts(css(".hopper strong")).joi
 test "a built-in shape is free to look at, and is charged by its length when it's printed" {
   tab = open_barn()
   expect tab.is_disabled("Print test")
+  expect tab.count(css(".gauge .par, .gauge .par ~ span")) == 7
   tab.click("Hairpin")
   expect concrete_left(tab) == "24 of 24 left"
   tab.click("Print test for 8")
@@ -48,7 +49,7 @@ test "a draft is kept while an earlier test is looked at" {
   draw(tab, "right enter")
   expect tab.is_focused("Draw another")
   tab.press("enter")
-  expect tab.is_focused(css("#bed"))
+  expect tab.is_focused(css("#bed")) and tab.is_disabled("Undo")
   draw(tab, "up up")
   tab.click("Test 1")
   tab.click("New test")
@@ -74,11 +75,24 @@ test "two windows spend from the same concrete" {
   expect concrete_left(first) == "15 of 24 left" and concrete_left(second) == "15 of 24 left"
 }
 
-// The color in the middle of the bed's canvas, a little below its center line.
-fn middle_color(tab: BrowserTab) -> (Int, Int, Int) {
+// The color near the middle of the bed's canvas, `below` pixels under its center line. A long wall
+// has concrete there, with the forecast right on the line.
+fn middle_color(tab: BrowserTab, below: F64 = 3.5) -> (Int, Int, Int) {
   box = tab.bounding_box(css(".bed"))
-  color = tab.color_at(css(".bed"), box.width * 0.52, box.height * 0.5 + 3.5)
+  color = tab.color_at(css(".bed"), box.width * 0.52, box.height * 0.5 + below)
   (color.r, color.g, color.b)
+}
+
+test "each tab paints its own test, with the forecast over it" {
+  tab = open_barn()
+  for shape in ["Hairpin", "Long wall"] {
+    tab.click(shape)
+    tab.click("Print test for 8")
+  }
+
+  expect middle_color(tab) == (216, 208, 190) and middle_color(tab, below: 0.0) == (242, 102, 31)
+  tab.click("Test 1")
+  expect middle_color(tab) == (21, 57, 91)
 }
 
 test "the concrete is painted on the canvas, and again after the window changes size" {

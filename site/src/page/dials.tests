@@ -50,6 +50,8 @@ test "a test settles nothing until it has printed" {
   draw(tab, "up right down enter")
   wait(500ms)
   expect measured(tab).is_empty() and advice(tab) == "Printing…"
+  expect not tab.is_visible("1A") and tab.is_disabled("Print the cottage")
   wait(2s)
   expect measured(tab) == ["East–west slack", "North–south slack"]
+  expect tab.is_visible("1A") and tab.is_enabled("Print the cottage")
 }

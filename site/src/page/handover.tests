@@ -50,6 +50,13 @@ test "a doubtful diagnosis asks first, and a crooked cottage can be tried again"
     == ["It took 2 cottages. Get it right first time for a star."]
 }
 
+// Whether the lodge's red roof is painted, a little above the middle of the picture.
+fn has_roof(tab: BrowserTab) -> Bool {
+  box = tab.bounding_box(css("canvas"))
+  color = tab.color_at(css("canvas"), box.width * 0.45, box.height * 0.42)
+  color.r > 160 and color.g < 120
+}
+
 test "the verdict waits for the printing, which can be skipped" {
   tab = diagnosed_lodge()
   tab.set_reduced_motion(false)
@@ -57,10 +64,10 @@ test "the verdict waits for the printing, which can be skipped" {
   tab.click("Print the cottage")
   wait(2s)
   expect tab.is_visible("Course 4 of 14, with your corrections.")
-  expect not tab.is_visible("Straight as a die!")
+  expect not tab.is_visible("Straight as a die!") and not has_roof(tab)
   tab.click("Skip to the end")
   wait(1s)
-  expect tab.is_visible("Straight as a die!")
+  expect tab.is_visible("Straight as a die!") and has_roof(tab)
 }
 
 test "a finished job stays finished until it's played again, and keeps its stars" {

@@ -27,6 +27,25 @@ test "a new printer asks first, and then clears the tests and the dials" {
   expect tab.texts(role(:tab)) == ["New test"] and tab.texts(css(".size")) == ["0", "0"]
 }
 
+test "a new printer has faults of its own" {
+  tab = open_job(:manor, Faults {
+    slack_across: 1,
+    slack_along: 1,
+    skew: 1,
+    slip_along: 1,
+    gearing: 1,
+  })
+
+  var saved = Set<Text?>()
+  for _ in 0..3 {
+    tab.click("New printer")
+    tab.click("Start again")
+    saved.add(tab.stored(:local, "crooked-house"))
+  }
+
+  expect saved.size == 3
+}
+
 test "one spiral of par length measures all six suspects at the manor" {
   faults = Faults { slack_across: 5, skew: -2, slip_across: 3, slip_along: 1, gearing: 2 }
   tab = open_job(:manor, faults)
