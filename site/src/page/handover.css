@@ -11,7 +11,7 @@
 .findings li { display: grid; padding-left: 0.7rem; border-left: 3px solid var(--primary); }
 
 .verdict .awards { padding-top: 0.9rem; border-top: 1px solid var(--border); font-size: 0.9rem; }
-.awards li { display: grid; grid-template-columns: auto 1fr; align-items: baseline; gap: 0.5rem; }
+.awards li { display: grid; grid-template-columns: auto 1fr; align-items: center; gap: 0.5rem; }
 .awards li:not(.earned) { color: var(--muted-foreground); }
 .awards .earned span { color: var(--foreground); }
 

@@ -14,7 +14,10 @@ pub fn draw(edit sketch: Sketch, camera: Camera, built: Cottage, laid: F64) {
   for course in 0..built.courses.size {
     if F64(course) >= laid { return }
     trail = poured(built, course, laid - F64(course))
-    beads = List.filled_by(trail.size - 1, i => Bead.new(trail[i], trail[i + 1], course))
+    var beads = List.filled_by(trail.size - 1, i => Bead.new(trail[i], trail[i + 1], course))
+
+    // Clockwise, the walls in front come toward the camera, so each covers the one before.
+    if not is_clockwise(course) { beads.reverse() }
     (front, back) = (beads.filter(it => it.is_in_front), beads.filter(it => not it.is_in_front))
     for bead in back { bead.draw(edit sketch, camera) }
     for bead in front { bead.draw_ledge(edit sketch, camera) }
