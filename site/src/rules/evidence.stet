@@ -9,6 +9,11 @@ import ./walls { Wall }
 pub data Survey { walls: List<Wall>, flaws: List<Flaw> }
 
 pub fn surveys(visit: Visit) -> List<Survey> {
+  claim result.size == visit.tests.size
+  claim every i, test in visit.tests {
+    result[i] == Survey { walls: test.walls(), flaws: visit.flaws(i) }
+  }
+
   List.filled_by(visit.tests.size, i => Survey {
     walls: visit.tests[i].walls(),
     flaws: visit.flaws(i),
@@ -21,8 +26,62 @@ pub fn Survey.fits(self, faults: Faults) -> Bool { printer.print(faults, @walls)
 // out. `settled` has the suspects whose size they all agree on.
 pub data Evidence { printer_count: Size, settled: List<Fault> }
 
+// Whether the job could have this printer, and it would have laid every test as it came out.
+pub spec fn could_be(job: Job, done: [Survey], faults: Faults) -> Bool {
+  job.allows(faults)
+    and every survey in done { printer.print(faults, survey.walls) == survey.flaws }
+}
+
+// Whether just one printer could have laid these tests.
+pub spec fn leave_no_doubt(job: Job, done: [Survey]) -> Bool {
+  any one: Faults {
+    every other: Faults { could_be(job, done, other) == (other == one) }
+  }
+}
+
+spec fn settle(job: Job, done: [Survey], fault: Fault) -> Bool {
+  every one: Faults {
+    every other: Faults {
+      if could_be(job, done, one) and could_be(job, done, other) {
+        one.size(fault) == other.size(fault)
+      }
+    }
+  }
+}
+
 pub fn weigh(job: Job, done: [Survey]) -> Evidence {
-  fitting = job.printers().filter(faults => done.all(survey => survey.fits(faults)))
+  claim result.printer_count == job.printers().count(faults => could_be(job, done, faults))
+  claim (result.printer_count == 1) == leave_no_doubt(job, done)
+  claim every fault: Fault {
+    result.settled.has(fault) == (job.suspects(fault) and settle(job, done, fault))
+  }
+
+  printers = job.printers()
+  fitting = printers.filter(faults => done.all(survey => survey.fits(faults)))
+  prove every faults in printers {
+    done.all(survey => survey.fits(faults)) == could_be(job, done, faults)
+  }
+
+  prove fitting == printers.filter(faults => could_be(job, done, faults)) by {
+    filter_same(
+      printers,
+      faults => done.all(survey => survey.fits(faults)),
+      faults => could_be(job, done, faults),
+    )
+  }
+
+  prove every faults: Faults { fitting.has(faults) == could_be(job, done, faults) }
+  prove fitting.all_distinct(faults => faults)
+  prove if fitting.size == 1 {
+    every other: Faults { could_be(job, done, other) == (other == fitting[0]) }
+  }
+
+  prove if fitting.size > 0 { could_be(job, done, fitting[0]) }
+  prove if fitting.size > 1 { could_be(job, done, fitting[1]) and fitting[1] != fitting[0] }
+  prove every fault: Fault {
+    fitting.all(faults => faults.size(fault) == fitting[0].size(fault)) == settle(job, done, fault)
+  }
+
   Evidence {
     printer_count: fitting.size,
     settled: job.suspect_list().filter(fault => {
@@ -35,6 +94,22 @@ pub fn weigh(job: Job, done: [Survey]) -> Evidence {
 pub type Doubt = untested | unexplained(test: Size) | unsettled(Fault) | miscounted
 
 pub fn doubt(job: Job, done: [Survey], known: Evidence, dials: Faults) -> Doubt? {
+  // "No other printer fits" is said just when that's so.
+  claim if known == weigh(job, done) {
+    (result is none)
+      == (not done.is_empty()
+        and every faults: Faults { could_be(job, done, faults) == (faults == dials) })
+  }
+
+  // Any other advice is true too.
+  claim match result {
+    none => true
+    some(:untested) => done.is_empty()
+    some(:unexplained(i)) => i < done.size and printer.print(dials, done[i].walls) != done[i].flaws
+    some(:unsettled(fault)) => job.suspects(fault) and not known.settled.has(fault)
+    some(:miscounted) => not job.allows(dials)
+  }
+
   if done.is_empty() { return :untested }
   if done.find_last_where(survey => not survey.fits(dials)) is some(i) { return :unexplained(i) }
   if job.suspect_list().first_where(fault => not known.settled.has(fault)) is some(fault) {
@@ -43,4 +118,23 @@ pub fn doubt(job: Job, done: [Survey], known: Evidence, dials: Faults) -> Doubt?
 
   if not job.allows(dials) { return :miscounted }
   none
+}
+
+// The evidence never rules out the printer that's really there.
+pub proof fn keeps_the_real_printer(visit: Visit) {
+  claim could_be(visit.job, surveys(visit), visit.real_faults())
+  claim weigh(visit.job, surveys(visit)).printer_count >= 1
+}
+
+// A player who's told to go ahead has the right dials, so the cottage will stand straight.
+pub proof fn advice_is_safe(visit: Visit) {
+  require doubt(visit.job, surveys(visit), weigh(visit.job, surveys(visit)), visit.dials) is none
+  claim visit.dials == visit.real_faults()
+}
+
+// A dial that has the "Tested" badge is right in any printer that still fits.
+pub proof fn badges_are_safe(visit: Visit, fault: Fault, guess: Faults) {
+  require weigh(visit.job, surveys(visit)).settled.has(fault)
+  require could_be(visit.job, surveys(visit), guess)
+  claim guess.size(fault) == visit.real_faults().size(fault)
 }

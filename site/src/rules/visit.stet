@@ -31,6 +31,9 @@ pub fn Visit.new(job: Job, faults: Faults) -> Visit {
   Visit { job, faults, concrete: job.budget, tests: [], dials: Faults {}, attempts: [] }
 }
 
+// Lets other modules' claims speak of the faults. Their code can't call it.
+pub spec fn Visit.real_faults(self) -> Faults { @faults }
+
 pub fn Visit.is_finished(self) -> Bool { @attempts.last() == @faults }
 
 pub fn Visit.spent(self) -> Int { @job.budget - @concrete }
