@@ -2,6 +2,7 @@
 import ./faults { Fault, Faults }
 import ./jobs { Job }
 import ./printer { Flaw }
+import ./shapes { shape_for }
 import ./visit { Visit }
 import ./walls { Wall }
 
@@ -113,7 +114,11 @@ pub fn doubt(job: Job, done: [Survey], known: Evidence, dials: Faults) -> Doubt?
   if done.is_empty() { return :untested }
   if done.find_last_where(survey => not survey.fits(dials)) is some(i) { return :unexplained(i) }
   if job.suspect_list().first_where(fault => not known.settled.has(fault)) is some(fault) {
-    return :unsettled(fault)
+    // On a long wall a wrong gear can pass for slip, so the gear has to be settled first.
+    is_gear_open = job.suspects(:gearing) and not known.settled.has(:gearing)
+    return :unsettled(
+      if is_gear_open and fault is :slip_across | :slip_along { :gearing } else { fault }
+    )
   }
 
   if not job.allows(dials) { return :miscounted }
@@ -137,4 +142,20 @@ pub proof fn badges_are_safe(visit: Visit, fault: Fault, guess: Faults) {
   require weigh(visit.job, surveys(visit)).settled.has(fault)
   require could_be(visit.job, surveys(visit), guess)
   claim guess.size(fault) == visit.real_faults().size(fault)
+}
+
+// The shape that the advice names is never a waste of concrete: it settles the fault that's named.
+pub proof fn advised_shape_settles(
+  job: Job,
+  done: [Survey],
+  dials: Faults,
+  fault: Fault,
+  one: Faults,
+  other: Faults,
+) {
+  require doubt(job, done, weigh(job, done), dials) == some(:unsettled(fault))
+  require could_be(job, done, one) and could_be(job, done, other)
+  require printer.print(one, shape_for(fault).walls())
+    == printer.print(other, shape_for(fault).walls())
+  claim one.size(fault) == other.size(fault)
 }

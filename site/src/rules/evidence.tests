@@ -41,3 +41,26 @@ test "dials that fit the tests are still in doubt if they name too many faults" 
   expect doubt(:shed, done, known, Faults { slack_across: 2, slack_along: 1 }) == :miscounted
   expect doubt(:shed, done, known, Faults { slack_across: 2 }) is none
 }
+
+test "the advised shape settles its fault, even where a wrong gear could pass for slip" {
+  // On walls of 8, a gear that's a step longer makes up for 2 more steps of slip.
+  var visit = Visit(:manor, Faults {
+    slack_across: 1,
+    slack_along: 1,
+    slip_across: 1,
+    slip_along: 1,
+    gearing: 1,
+  })
+
+  square = Route.centered([Wall(:east, 8), Wall(:north, 8), Wall(:west, 8), Wall(:south, 8)])
+  expect visit.buy_test(square)
+  for fault in Fault.all {
+    visit.turn_dial(fault, if fault == :skew { 0 } else { 1 })
+  }
+
+  known = weigh(:manor, surveys(visit))
+  expect known == Evidence { printer_count: 2, settled: [:slack_across, :slack_along, :skew] }
+  some(:unsettled(open)) = doubt(:manor, surveys(visit), known, visit.dials) else panic("no doubt")
+  expect visit.buy_test(Route.centered(shape_for(open).walls()))
+  expect weigh(:manor, surveys(visit)).settled.has(open)
+}
