@@ -1,4 +1,4 @@
-import test_tabs { css, role }
+import test_tabs { css, open_tab, role }
 import ./helpers { draw, open_job }
 import ../rules/faults { Faults }
 
@@ -44,6 +44,41 @@ test "a new printer has faults of its own" {
   }
 
   expect saved.size == 3
+}
+
+test "playing another job, and sending for its new printer, leaves the first as it was" {
+  tab = open_job(:shed, Faults { slack_along: 2 })
+  draw(tab, "up right down enter")
+  tab.type("North–south slack", "5")
+
+  tab.click("The lane")
+  tab.click(css("h3", text: "3. The Long Barn"))
+  draw(tab, "right enter")
+  tab.type("East–west slack", "1")
+  tab.click("New printer")
+  tab.click("Start again")
+
+  tab.visit("/?job=shed")
+  expect tab.is_visible("27 of 30 left") and tab.texts(css(".size")) == ["0", "5"]
+  tab.click("Draw another")
+  draw(tab, "down left up enter")
+  expect tab.texts(css(".tape tbody td:nth-child(3)"))
+    == ["exact", "exact", "2 short", "exact", "exact", "2 short"]
+}
+
+test "two windows take turns at different jobs, and neither loses a charge" {
+  shed = open_job(:shed, Faults { slack_along: 2 })
+  barn = open_tab("/?job=barn")
+  barn.click("Long wall")
+  draw(shed, "up right down enter")
+  barn.click("Print test for 8")
+  shed.type("North–south slack", "2")
+  barn.type("East–west slip", "3")
+
+  shed.reload()
+  barn.reload()
+  expect shed.is_visible("27 of 30 left") and shed.texts(css(".size")) == ["0", "2"]
+  expect barn.is_visible("16 of 24 left") and barn.texts(css(".size")) == ["0", "3"]
 }
 
 test "one spiral of par length measures all six suspects at the manor" {

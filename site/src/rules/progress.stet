@@ -4,7 +4,7 @@ import ./evidence
 import ./faults { Fault }
 import ./jobs { Job }
 import ./route { Route }
-import ./visit { Visit }
+import ./visit { Visit, carries_on }
 
 pub type Star = true_cottage | first_try | within_par
 
@@ -21,36 +21,89 @@ pub fn stars(visit: Visit) -> List<Star> {
 
 pub type Progress { visits: Map<Job, Visit> = Map(), best: Map<Job, Int> = Map() }
   claim every job, visit in @visits { visit.job == job }
+  // Only a new printer changes a job's faults, or takes away its tests, charges and cottages.
+  claim every method except [start] {
+    every job, was in old @visits { @visits.get(job) is some(now) and carries_on(was, now) }
+  }
+  // Nothing loses a star, not even playing a job again.
+  claim every method {
+    every job: Job { @best_stars(job) >= old @best_stars(job) }
+  }
 
 pub Progress is Json
 
-pub fn Progress.new() -> Progress { Progress {} }
+// Every job but this one has the visit and the stars that it had.
+spec fn spares_other_jobs(was: Progress, now: Progress, job: Job) -> Bool {
+  every other: Job {
+    other == job
+      or (now.visit(other) == was.visit(other) and now.best_stars(other) == was.best_stars(other))
+  }
+}
 
-pub fn Progress.visit(self, job: Job) -> Visit? { @visits.get(job) }
+pub fn Progress.new() -> Progress {
+  claim every job: Job { result.visit(job) is none and result.best_stars(job) == 0 }
+
+  Progress {}
+}
+
+pub fn Progress.visit(self, job: Job) -> Visit? {
+  claim (result is some(visit) and visit.job == job) == @visits.has(job)
+
+  @visits.get(job)
+}
 
 pub fn Progress.best_stars(self, job: Job) -> Int { @best.get(job) else 0 }
 
 // Sends a new printer to the job, in place of any that was there.
 pub fn Progress.start(edit self, job: Job, seed: Int) {
+  claim spares_other_jobs(old self, self, job) and identical(@best, old @best)
+  claim @visit(job) is some(visit) and visit.is_untouched()
+
   @visits[job] = Visit(job, job.pick_printer(seed))
 }
 
 pub fn Progress.buy_test(edit self, job: Job, route: Route) -> Bool {
+  claim spares_other_jobs(old self, self, job) and identical(@best, old @best)
+  claim result
+    == (old @visit(job) is some(was)
+      and not was.is_finished()
+      and 1 <= route.length() <= was.concrete)
+  claim result or self == old self
+
   // A test is charged to its own job, by its length.
   claim if result {
-    @visits[job].concrete == (old @visits)[job].concrete - route.length()
+    (was, now) = ((old @visits)[job], @visits[job])
+    now.concrete == was.concrete - route.length()
+      and now.tests == was.tests + [route]
+      and now.dials == was.dials
+      and now.attempts == was.attempts
   }
 
   if edit @visits.get(job) is some(visit) { visit.buy_test(route) } else { false }
 }
 
 pub fn Progress.turn_dial(edit self, job: Job, fault: Fault, size: Int) {
+  claim spares_other_jobs(old self, self, job) and identical(@best, old @best)
+  claim @visit(job) == (old @visit(job)).map(was => with_dial(was, fault, size))
+
   if edit @visits.get(job) is some(visit) { visit.turn_dial(fault, size) }
 }
 
+fn with_dial(take visit: Visit, fault: Fault, size: Int) -> Visit {
+  visit.turn_dial(fault, size)
+  visit
+}
+
 pub fn Progress.print_cottage(edit self, job: Job) {
-  // Playing a job again never loses a star.
-  claim every other: Job { @best_stars(other) >= old @best_stars(other) }
+  claim spares_other_jobs(old self, self, job)
+  claim match old @visit(job) {
+    none => self == old self
+    some(was) => @visit(job) is some(now)
+      and (was.is_finished() or now.attempts == was.attempts + [was.dials])
+      and now.tests == was.tests
+      and now.dials == was.dials
+      and @best_stars(job) == max(old @best_stars(job), stars(now).size)
+  }
 
   if edit @visits.get(job) is some(visit) {
     visit.print_cottage()

@@ -29,3 +29,11 @@ test "a new printer starts afresh, and the job keeps its stars" {
   expect progress.best_stars(:shed) == 3 and progress.best_stars(:barn) == 0
   expect progress.visit(:shed)?.concrete == 30
 }
+
+test "a job that hasn't been started can't be tested, dialed or built" {
+  var progress = Progress()
+  expect not progress.buy_test(:shed, small_loop())
+  progress.turn_dial(:shed, :slack_along, 4)
+  progress.print_cottage(:shed)
+  expect progress == Progress()
+}
