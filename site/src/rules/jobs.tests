@@ -1,4 +1,5 @@
 import ./printer { Flaw }
+import ./route { Peg, Route }
 import ./walls { Wall }
 
 test "each job has as many printers as its suspects' sizes can make" {
@@ -29,10 +30,17 @@ fn expert_path(job: Job) -> List<Wall> {
   }
 }
 
-test "a path as short as par tells all of a job's printers apart" {
+test "a path as short as par can be drawn, and tells all of a job's printers apart" {
   job = each(Job.all)
   path = expert_path(job)
-  expect walls.length(path) == job.par
+  expect walls.length(path) == job.par and job.par <= job.budget
+
+  var drawn = Route(Peg { x: 0, y: 0 })
+  for wall in path {
+    for _ in 0..wall.squares { drawn.step(wall.heading) }
+  }
+
+  expect drawn.walls() == path
 
   printers = job.printers()
   expect Set.of(printers.map(faults => printer.print(faults, path))).size == printers.size

@@ -1,7 +1,7 @@
 // All that's kept between sessions: the visit to each job, and the most stars that it has earned.
 import json { Json }
 import ./evidence
-import ./faults { Fault }
+import ./faults { Fault, Faults }
 import ./jobs { Job }
 import ./route { Route }
 import ./visit { Visit, carries_on }
@@ -9,6 +9,26 @@ import ./visit { Visit, carries_on }
 pub type Star = true_cottage | first_try | within_par
 
 pub fn stars(visit: Visit) -> List<Star> {
+  spec is_straight = visit.attempts.last() == visit.real_faults()
+  claim result.has(:true_cottage) == is_straight
+  claim result.has(:first_try) == (visit.attempts == [visit.real_faults()])
+  claim result.has(:within_par)
+    == (is_straight
+      and visit.tests.sum(test => test.length()) <= visit.job.par
+      and evidence.leave_no_doubt(visit.job, evidence.surveys(visit)))
+
+  // No star is counted twice.
+  claim result.size == Star.all.count(star => result.has(star))
+
+  // A lucky guess doesn't earn the star for par.
+  claim if result.has(:within_par) {
+    every guess: Faults {
+      if evidence.could_be(visit.job, evidence.surveys(visit), guess) {
+        guess == visit.real_faults()
+      }
+    }
+  }
+
   if not visit.is_finished() { return [] }
   Star.all.filter(star => match star {
     :true_cottage => true

@@ -1,5 +1,6 @@
 import ./faults { Faults }
 import ./helpers { small_loop }
+import ./walls { Wall }
 
 // Plays the shed, whose par is one small loop, and prints a cottage for each guess.
 fn played(loops: Int, guesses: [Int]) -> Visit {
@@ -18,6 +19,32 @@ expect stars(played(1, [4])) == Star.all
 expect stars(played(2, [4])) == [:true_cottage, :first_try]
 expect stars(played(1, [3, 4])) == [:true_cottage, :within_par]
 expect stars(played(0, [4])) == [:true_cottage, :first_try]
+expect stars(played(1, [2, 3, 4])) == [:true_cottage, :within_par]
+
+// Prints one test, and then a cottage with the right dials.
+fn solved(job: Job, faults: Faults, plan: [Wall]) -> Visit {
+  var visit = Visit(job, faults)
+  _ = visit.buy_test(Route.centered(plan))
+  for fault in Fault.all { visit.turn_dial(fault, faults.size(fault)) }
+  visit.print_cottage()
+  visit
+}
+
+test "one square over par loses its star" {
+  faults = Faults { slack_across: 4, skew: -1 }
+  at_par = solved(:lodge, faults, [Wall(:east, 1), Wall(:north, 1), Wall(:west, 1)])
+  over = solved(:lodge, faults, [Wall(:east, 2), Wall(:north, 1), Wall(:west, 1)])
+  expect stars(at_par) == Star.all
+  expect stars(over) == [:true_cottage, :first_try]
+}
+
+test "one other printer that fits loses the star for par" {
+  // The last wall is 3 steps short, which could be 2 + 1 or 1 + 2. At 2 short, it has to be 1 + 1.
+  muddled: List<Wall> = [Wall(:west, 1), Wall(:north, 1), Wall(:east, 5)]
+  expect stars(solved(:barn, Faults { slack_across: 2, slip_across: 1 }, muddled))
+    == [:true_cottage, :first_try]
+  expect stars(solved(:barn, Faults { slack_across: 1, slip_across: 1 }, muddled)) == Star.all
+}
 
 test "a new printer starts afresh, and the job keeps its stars" {
   var progress = Progress()
