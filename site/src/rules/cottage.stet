@@ -91,7 +91,7 @@ proof fn only_right_dials_fit(moves: [Wall], faults: Faults, dials: Faults) {
 
 // One layer of concrete. Its seven corners go counterclockwise from the south-west, whichever way
 // it was laid, and the last meets the first if the course is true.
-pub data Course { corners: List<Spot> }
+pub data Course { corners: List<Spot> } where corners.size == 7
 
 pub data Cottage { design: Design, courses: List<Course>, is_true: Bool }
 
@@ -121,10 +121,32 @@ fn into_courses(spots: [Spot], count: Int) -> List<Course> {
 
 // The furthest that any corner is from its place in the plan, east or north, in steps.
 pub fn Cottage.worst_error(self) -> Int {
+  // No corner is further off than the inspector says, and one is that far off.
+  claim every course in @courses {
+    every i, corner in course.corners { distance(corner, @design.corners()[i]) <= result }
+  }
+
+  claim result == 0 or any course in @courses {
+    any i, corner in course.corners { distance(corner, @design.corners()[i]) == result }
+  }
+
   plan = @design.corners()
   var worst = 0
-  for course in @courses {
+  for at, course in @courses {
+    invariant every done in @courses[..at] {
+      every j in 0..7 { distance(done.corners[j], plan[j]) <= worst }
+    }
+
+    invariant worst == 0 or any seen in @courses {
+      any j in 0..7 { distance(seen.corners[j], plan[j]) == worst }
+    }
+
+    spec before = worst
     for i, corner in course.corners {
+      invariant worst >= before
+        and every j in 0..i { distance(course.corners[j], plan[j]) <= worst }
+      invariant worst == before or any j in 0..7 { distance(course.corners[j], plan[j]) == worst }
+
       worst = max(worst, max((corner.x - plan[i].x).abs(), (corner.y - plan[i].y).abs()))
     }
   }
@@ -132,5 +154,20 @@ pub fn Cottage.worst_error(self) -> Int {
   worst
 }
 
+spec fn distance(one: Spot, other: Spot) -> Int {
+  max(max(one.x - other.x, other.x - one.x), max(one.y - other.y, other.y - one.y))
+}
+
 // Where the plan puts each course's corners.
-pub fn Design.corners(self) -> List<Spot> { printer.corners(@outline(), List.filled(6, Flaw {})) }
+pub fn Design.corners(self) -> List<Spot> {
+  spec east = 12 * @width
+  spec north = 12 * @depth
+  spec porch = 12 * (@width - @porch_width)
+  claim result.size == 7
+  claim every i in 0..7 {
+    result[i].x == [0, porch, porch, east, east, 0, 0][i]
+      and result[i].y == [0, 0, 24, 24, north, north, 0][i]
+  }
+
+  printer.corners(@outline(), List.filled(6, Flaw {}))
+}

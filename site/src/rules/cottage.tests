@@ -32,3 +32,12 @@ test "a slipping motor makes the walls sway as the nozzle changes direction" {
   cottage = build(design_for(:shed), Faults { slip_across: 1 }, Faults {})
   expect cottage.courses[..6].map(course => course.corners[6].x) == [2, 5, 5, 3, 0, -2]
 }
+
+test "the inspector gives the whole of a large error, in either direction" {
+  // The barn's far corner is 9 squares east and 5 north, and a wrong gear adds up over each.
+  barn = design_for(:barn)
+  expect build(barn, Faults { gearing: 2 }, Faults {}).worst_error() == 18
+  expect build(barn, Faults { gearing: -2 }, Faults { gearing: 2 }).worst_error() == 36
+  expect build(barn, Faults { gearing: 2, skew: 1 }, Faults {}).worst_error() == 23
+  expect build(barn, Faults { slack_along: 1 }, Faults { slack_along: 6 }).worst_error() == 5
+}

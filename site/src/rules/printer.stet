@@ -67,9 +67,23 @@ pub fn print_corrected(faults: Faults, dials: Faults, walls: [Wall]) -> List<Fla
   })
 }
 
+// Whether a wall with this flaw leads from one spot to the other.
+pub spec fn joins(from: Spot, to: Spot, wall: Wall, flaw: Flaw) -> Bool {
+  (east, north) = (to.x - from.x - flaw.drift, to.y - from.y)
+  laid = 12 * wall.squares + flaw.extra
+  match wall.heading {
+    :east => east == laid and north == 0
+    :west => east == -laid and north == 0
+    :north => east == 0 and north == laid
+    :south => east == 0 and north == -laid
+  }
+}
+
 // Where the nozzle is at the start, and at the end of each wall.
 pub fn corners(walls: [Wall], flaws: [Flaw]) -> List<Spot> {
   require flaws.size == walls.size
+  claim result.size == walls.size + 1 and result[0] == Spot {}
+  claim every i, wall in walls { joins(result[i], result[i + 1], wall, flaws[i]) }
 
   var spot = Spot {}
   var spots: List<Spot> = [spot]
