@@ -30,6 +30,12 @@ pub fn Frame.peg_dots(self, pegs: [Peg]) -> List<Dot> { pegs.map(peg => @dot(pla
 pub fn Frame.nearest_peg(self, dot: Dot) -> Peg {
   claim result.is_on_bed()
 
+  // Over the bed, the peg is within half a square of the pointer, give or take rounding.
+  spec east = @center.x + (dot.x - @size.x / 2.0) / @cell
+  spec north = @center.y - (dot.y - @size.y / 2.0) / @cell
+  claim if 0.0 <= east <= F64(bed_width) { (F64(result.x) - east).abs() <= 0.501 }
+  claim if 0.0 <= north <= F64(bed_depth) { (F64(result.y) - north).abs() <= 0.501 }
+
   from_center = (dot - @size / 2.0) / @cell
   Peg {
     x: (@center.x + from_center.x).round().to_int_clamped(0, bed_width),

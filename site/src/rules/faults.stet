@@ -31,6 +31,8 @@ Faults is Json
 
 pub fn Faults.size(self, fault: Fault) -> Int {
   claim fault.least <= result <= fault.most
+  claim result
+    == [@slack_across, @slack_along, @skew, @slip_across, @slip_along, @gearing][Int(fault)]
 
   match fault {
     :slack_across => @slack_across

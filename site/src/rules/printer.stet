@@ -16,11 +16,24 @@ pub data Spot { x: Int = 0, y: Int = 0 }
 // Whether the motor that lays `wall` last ran the other way. A reset takes up the slack, so a
 // motor's first run is never a reversal.
 pub fn is_reversal(earlier: [Wall], wall: Wall) -> Bool {
+  claim result == any i, other in earlier {
+    other.heading == wall.heading.opposite()
+      and every j in i + 1..earlier.size { earlier[j].heading != wall.heading }
+  }
+
   last = earlier.last_where(other => other.heading.axis == wall.heading.axis) else return false
   last.heading != wall.heading
 }
 
 pub fn flaw(faults: Faults, wall: Wall, reverses: Bool) -> Flaw {
+  // The manual's four faults. Those that meet on one wall add up.
+  claim result.extra == range_list(1, wall.squares + 1).sum(n => gain(faults, wall, reverses, n))
+  claim result.drift == match wall.heading {
+    :north => faults.skew * wall.squares
+    :south => -faults.skew * wall.squares
+    :east | :west => 0
+  }
+
   // A sound printer follows the plan.
   claim if faults == (Faults {}) { result == Flaw {} }
 
@@ -40,6 +53,14 @@ pub fn flaw(faults: Faults, wall: Wall, reverses: Bool) -> Flaw {
   }
 }
 
+// The steps that a wall's `nth` square gains, which is negative if it loses some.
+spec fn gain(faults: Faults, wall: Wall, reverses: Bool, nth: Int) -> Int {
+  is_across = wall.heading is :east | :west
+  slack = if is_across { faults.slack_across } else { faults.slack_along }
+  slip = if is_across { faults.slip_across } else { faults.slip_along }
+  faults.gearing - slack * Int(reverses and nth == 1) - slip * Int(nth > 4)
+}
+
 // Resets the printer, lays the walls in order, and returns the flaw in each.
 pub fn print(faults: Faults, walls: [Wall]) -> List<Flaw> {
   claim result.size == walls.size
@@ -54,6 +75,12 @@ pub fn print(faults: Faults, walls: [Wall]) -> List<Flaw> {
 // wall, and tells the motors to make up for it.
 pub fn print_corrected(faults: Faults, dials: Faults, walls: [Wall]) -> List<Flaw> {
   claim result.size == walls.size
+
+  // What's left of each flaw is the part that the dials don't predict.
+  claim every i, left in result {
+    left.extra + print(dials, walls)[i].extra == print(faults, walls)[i].extra
+      and left.drift + print(dials, walls)[i].drift == print(faults, walls)[i].drift
+  }
 
   // The right corrections make any path come out true.
   claim if dials == faults {
