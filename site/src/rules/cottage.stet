@@ -57,6 +57,7 @@ fn Design.course_moves(self, course: Int) -> List<Wall> {
 // The whole cottage is one path, with no reset between its courses, so the flaws pile up.
 fn Design.moves(self) -> List<Wall> {
   claim shows_every_fault(result)
+  claim result.size >= 18 and result[..18] == first_two_courses(self)
 
   var moves = @course_moves(0) + @course_moves(1)
   for course in 2..@courses { moves.append(@course_moves(course)) }
@@ -89,6 +90,66 @@ proof fn only_right_dials_fit(moves: [Wall], faults: Faults, dials: Faults) {
   claim dials == faults
 }
 
+spec fn first_two_courses(design: Design) -> [Wall] {
+  (width, depth, porch) = (design.width, design.depth, design.porch_width)
+  [
+    Wall(:east, width - porch),
+    Wall(:north, 2),
+    Wall(:east, porch),
+    Wall(:north, depth - 2),
+    Wall(:west, width),
+    Wall(:south, depth),
+    Wall(:east, width - porch + 1),
+    Wall(:west, 1),
+    Wall(:north, 3),
+    Wall(:south, 1),
+    Wall(:east, porch + 1),
+    Wall(:west, 1),
+    Wall(:north, depth - 1),
+    Wall(:south, 1),
+    Wall(:west, width + 1),
+    Wall(:east, 1),
+    Wall(:south, depth + 1),
+    Wall(:north, 1),
+  ]
+}
+
+// Two wrong dials can cancel out at one corner, but not at all those of the first two courses.
+proof fn only_right_dials_meet_the_plan(
+  design: Design,
+  moves: [Wall],
+  faults: Faults,
+  dials: Faults,
+  flaws: [Flaw],
+) {
+  require moves.size >= 18 and moves[..18] == first_two_courses(design)
+  require flaws.size == moves.size and flaws == printer.print_corrected(faults, dials, moves)
+  require flaws[1] == Flaw {} and flaws[4].extra == 0 and flaws[5].extra == 0
+  require flaws[14].extra == flaws[15].extra and flaws[16].extra == flaws[17].extra
+  claim dials == faults
+
+  prove not printer.is_reversal(moves[..1], moves[1])
+  prove printer.is_reversal(moves[..4], moves[4])
+  prove printer.is_reversal(moves[..5], moves[5])
+  prove not printer.is_reversal(moves[..14], moves[14])
+  prove printer.is_reversal(moves[..15], moves[15])
+  prove not printer.is_reversal(moves[..16], moves[16])
+  prove printer.is_reversal(moves[..17], moves[17])
+  prove dials.gearing == faults.gearing and dials.skew == faults.skew
+
+  (width, depth) = (design.width, design.depth)
+  (slack_x, slack_y) =
+    (faults.slack_across - dials.slack_across, faults.slack_along - dials.slack_along)
+  (slip_x, slip_y) = (faults.slip_across - dials.slip_across, faults.slip_along - dials.slip_along)
+  prove flaws[4].extra == -slack_x - slip_x * (width - 4)
+  prove flaws[5].extra == -slack_y - slip_y * (depth - 4)
+  prove flaws[14].extra == -slip_x * (width - 3)
+  prove flaws[15].extra == -slack_x
+  prove flaws[16].extra == -slip_y * (depth - 3)
+  prove flaws[17].extra == -slack_y
+  prove slip_x == 0 and slip_y == 0
+}
+
 // One layer of concrete. Its seven corners go counterclockwise from the south-west, whichever way
 // it was laid, and the last meets the first if the course is true.
 pub data Course { corners: List<Spot> } where corners.size == 7
@@ -99,16 +160,51 @@ pub fn build(design: Design, faults: Faults, dials: Faults) -> Cottage {
   // No wrong dial gets past the inspector, even if another wrong dial hides it on some walls.
   claim result.is_true == (dials == faults)
 
+  // And the fault can be seen: a cottage that fails has a corner that's off the plan.
+  claim result.is_true or not result.is_on_plan()
+
   moves = design.moves()
   flaws = printer.print_corrected(faults, dials, moves)
   is_true = flaws.all(flaw => flaw == Flaw {})
   proof if is_true { only_right_dials_fit(moves, faults, dials) }
-  Cottage { design, courses: into_courses(printer.corners(moves, flaws), design.courses), is_true }
+  spots = printer.corners(moves, flaws)
+  built = Cottage { design, courses: into_courses(spots, design.courses), is_true }
+  proof if built.is_on_plan() {
+    prove every i in 0..7 { built.courses[0].corners[i] == design.corners()[i] }
+    prove every i in 0..7 { built.courses[1].corners[i] == design.corners()[i] }
+    prove every i in 0..7 {
+      spots[i] == design.corners()[i] and spots[6 + 2 * i] == design.corners()[i]
+    }
+
+    prove flaws[1] == Flaw {}
+    prove flaws[4].extra == 0
+    prove flaws[5].extra == 0
+    prove flaws[14].extra == flaws[15].extra
+    prove flaws[16].extra == flaws[17].extra
+    only_right_dials_meet_the_plan(design, moves, faults, dials, flaws)
+  }
+
+  built
 }
 
 fn into_courses(spots: [Spot], count: Int) -> List<Course> {
+  claim if count >= 2 {
+    result.size == count and every i in 0..7 {
+      result[0].corners[i] == spots[i] and result[1].corners[i] == spots[6 + 2 * i]
+    }
+  }
+
   var courses = List<Course>(), first = 0
   for course in 0..count {
+    invariant courses.size == course and (course > 1 or first == 6 * course)
+    invariant if course > 0 {
+      every i in 0..7 { courses[0].corners[i] == spots[i] }
+    }
+
+    invariant if course > 1 {
+      every i in 0..7 { courses[1].corners[i] == spots[6 + 2 * i] }
+    }
+
     moves_a_wall = if wipes(course) { 2 } else { 1 }
     var corners = List.filled_by(7, i => spots[first + i * moves_a_wall])
     if is_clockwise(course) { corners.reverse() }
@@ -117,6 +213,12 @@ fn into_courses(spots: [Spot], count: Int) -> List<Course> {
   }
 
   courses
+}
+
+spec fn Cottage.is_on_plan(self) -> Bool {
+  every course in @courses {
+    every i in 0..7 { course.corners[i] == @design.corners()[i] }
+  }
 }
 
 // The furthest that any corner is from its place in the plan, east or north, in steps.
@@ -129,6 +231,8 @@ pub fn Cottage.worst_error(self) -> Int {
   claim result == 0 or any course in @courses {
     any i, corner in course.corners { distance(corner, @design.corners()[i]) == result }
   }
+
+  claim (result == 0) == @is_on_plan()
 
   plan = @design.corners()
   var worst = 0
