@@ -18,11 +18,42 @@ pub fn Peg.moved(self, heading: Heading, squares: Int = 1) -> Peg {
 // Each move is one square long.
 pub type Route { pub readonly start: Peg, pub readonly moves: List<Heading> }
   where start.is_on_bed()
+  claim every method {
+    @start == old @start and (not old @can_be_laid() or @can_be_laid())
+  }
 
 pub Route is Json
 
+// How far east and north the route is after `count` moves.
+spec fn Route.x_after(self, count: Int) -> Int { @start.x + @moves[..count].sum(move => move.dx) }
+spec fn Route.y_after(self, count: Int) -> Int { @start.y + @moves[..count].sum(move => move.dy) }
+
+// The square that a move lays is known by the sum of its two ends.
+spec fn Route.square(self, move: Int) -> (Int, Int) {
+  (@x_after(move) + @x_after(move + 1), @y_after(move) + @y_after(move + 1))
+}
+
+// The route stays on the bed, and never lays a square twice.
+spec fn Route.can_be_laid(self) -> Bool {
+  (every i in 0..=@moves.size {
+    0 <= @x_after(i) <= bed_width and 0 <= @y_after(i) <= bed_depth
+  })
+    and every later in 0..@moves.size {
+      every earlier in 0..later { @square(earlier) != @square(later) }
+    }
+}
+
+// Whether the next square that way is on the bed, and hasn't been laid.
+spec fn Route.is_clear(self, heading: Heading) -> Bool {
+  (x, y) = (@x_after(@moves.size), @y_after(@moves.size))
+  0 <= x + heading.dx <= bed_width
+    and 0 <= y + heading.dy <= bed_depth
+    and every i in 0..@moves.size { @square(i) != (2 * x + heading.dx, 2 * y + heading.dy) }
+}
+
 pub fn Route.new(start: Peg) -> Route {
   require start.is_on_bed()
+  claim result.start == start and result.moves.is_empty() and result.can_be_laid()
 
   Route { start, moves: [] }
 }
@@ -43,9 +74,15 @@ pub fn Route.length(self) -> Size { @moves.size }
 
 // Every peg that the route passes, from its start to its end.
 pub fn Route.pegs(self) -> List<Peg> {
+  claim result.size == @moves.size + 1
+  claim every i, peg in result { peg.x == @x_after(i) and peg.y == @y_after(i) }
+
   var peg = @start
   var passed: List<Peg> = [peg]
-  for heading in @moves {
+  for at, heading in @moves {
+    invariant passed.size == at + 1 and peg == passed[at]
+    invariant every i, seen in passed { seen.x == @x_after(i) and seen.y == @y_after(i) }
+
     peg = peg.moved(heading)
     passed.push(peg)
   }
@@ -60,8 +97,19 @@ pub fn Route.walls(self) -> List<Wall> {
   // The printer lays just as many squares as the route is charged for.
   claim walls.length(result) == @length()
 
+  // They're the squares that were drawn, and a straight run is one wall, so it can slip.
+  claim result.flat_map(wall => List.filled(wall.squares, wall.heading)) == @moves
+  claim every i in 1..result.size {
+    result[i - 1].heading != result[i].heading or result[i - 1].squares == bed_width
+  }
+
   var joined = List<Wall>()
-  for heading in @moves {
+  for at, heading in @moves {
+    invariant joined.flat_map(wall => List.filled(wall.squares, wall.heading)) == @moves[..at]
+    invariant every i in 1..joined.size {
+      joined[i - 1].heading != joined[i].heading or joined[i - 1].squares == bed_width
+    }
+
     if joined.last() is some(last)
         and last.heading == heading
         and Squares.of(last.squares + 1) is some(squares) {
@@ -78,6 +126,11 @@ pub fn Route.walls(self) -> List<Wall> {
 // if the way is blocked by the edge of the bed, or by a wall that's already drawn.
 pub fn Route.step(edit self, heading: Heading) -> ignorable Bool {
   claim result or identical(self, old self)
+  claim if (old @moves).last() == heading.opposite() {
+    result and @moves + [heading.opposite()] == old @moves
+  } else {
+    result == old @is_clear(heading) and (not result or @moves == old @moves + [heading])
+  }
 
   if @moves.last() == heading.opposite() {
     _ = @moves.pop()
@@ -91,6 +144,11 @@ pub fn Route.step(edit self, heading: Heading) -> ignorable Bool {
 }
 
 fn Route.joins(self, one: Peg, other: Peg) -> Bool {
+  claim result == any i in 0..@moves.size { @square(i) == (one.x + other.x, one.y + other.y) }
+  proved require any heading: Heading {
+    other.x == one.x + heading.dx and other.y == one.y + heading.dy
+  }
+
   pegs = @pegs()
   for i in 1..pegs.size {
     pair = (pegs[i - 1], pegs[i])
