@@ -1,7 +1,16 @@
 import calls { CallError }
+import ./page/game
 import ./page/lane { Lane }
 import ./page/workshop { Workshop }
 import ./rules/jobs { Job }
+
+// Nothing else on any screen writes to the saved game, so it can't get round the rules.
+claim never uses Storage.set except [
+  game.start_over,
+  game.buy_test,
+  game.turn_dial,
+  game.print_cottage,
+]
 
 // The job is in the query string, so that Back works and any static host can serve the page.
 view Home(job: Job? = none) at "/" {
