@@ -55,3 +55,57 @@ test "a test settles nothing until it has printed" {
   expect measured(tab) == ["East–west slack", "North–south slack"]
   expect tab.is_visible("1A") and tab.is_enabled("Print the cottage")
 }
+
+test "the advice counts the faults that the dials name" {
+  tab = open_job(:shed, Faults { slack_across: 2 })
+  draw(tab, "right up left enter")
+  tab.type("East–west slack", "2")
+  tab.type("North–south slack", "1")
+  expect advice(tab) == "The dials name 2 faults, but this printer has 1."
+  tab.click("Print the cottage")
+  expect tab.has_text(css("dialog"), "The dials name the wrong number of faults.")
+}
+
+test "the advice names a shape only while there's concrete for it" {
+  tab = open_job(:barn, Faults { slack_across: 1, slip_across: 2 })
+  tab.type("East–west slip", "2")
+  for _ in 0..2 {
+    tab.click("Long wall")
+    tab.click("Print test for 8")
+  }
+
+  expect advice(tab).ends_with("the hairpin shows it up.")
+  tab.click("Draw another")
+  draw(tab, "right enter")
+  expect advice(tab).ends_with("you can’t afford its built-in shape.")
+}
+
+test "a dial that's turned the other way says the opposite" {
+  tab = open_job(:mill, Faults { slack_across: 1, skew: 1, gearing: 1 })
+  tab.type("Skew", "1")
+  tab.type("Wrong gear", "-1")
+  expect tab.texts(css(".dial small"))[2..]
+    == ["Drifts 1 step east on each square north.", "Makes every square 1 step too short."]
+}
+
+// All that's on the screen as each dial is tried, before and after a test that shows neither slack.
+fn free_clues(faults: Faults) -> List<Text> {
+  tab = open_job(:shed, faults)
+  var screens = List<Text>()
+  for keys in ["right up", "enter"] {
+    draw(tab, keys)
+    for dial in ["East–west slack", "North–south slack"] {
+      for size in ["2", "5", "0"] {
+        tab.type(dial, size)
+        screens.push("{tab.screen()} {tab.count(css(".ready, .primary, .success, .warning"))}")
+      }
+    }
+  }
+
+  tab.close()
+  screens
+}
+
+test "the screen gives away nothing about a fault that no test has paid for" {
+  expect free_clues(Faults { slack_across: 2 }) == free_clues(Faults { slack_along: 5 })
+}

@@ -79,3 +79,44 @@ test "a finished job stays finished until it's played again, and keeps its stars
   tab.click("The lane")
   expect tab.count(role(:img, "3 of 3 stars")) == 1
 }
+
+test "the inspector gives a large error in full, and blames each wrong dial" {
+  // The far corner is 6 squares east and 5 north, so it's out by 6 × 4 for the gear and 5 for skew.
+  tab = open_job(:mill, Faults { slack_along: 1, skew: 1, gearing: 2 })
+  tab.type("North–south slack", "1")
+  tab.type("Wrong gear", "-2")
+  tab.click("Print the cottage")
+  expect tab.has_text(
+    role(:dialog),
+    "You haven’t printed a test yet. A crooked cottage costs a star.",
+  )
+  tab.click("Print anyway")
+  expect tab.has_text(css(".verdict"), "The worst corner is 29 steps off the plan.")
+  expect tab.texts(css(".findings strong")) == ["The dial for skew", "The dial for wrong gear"]
+  expect tab.texts(css(".findings small"))
+    == ["The corners aren’t square.", "The cottage is the wrong size for its roof."]
+
+  // That star has gone, so it's no longer at stake.
+  tab.click("Back to the dials")
+  tab.click("Print the cottage")
+  expect tab.is_visible("You haven’t printed a test yet.")
+}
+
+test "the verdict says whether par was missed by concrete or by doubt" {
+  (keys, why) = each(
+    ("right right up left enter", "You used 4 squares of concrete. "),
+    ("right up right enter", "Your tests left some doubt. "),
+  )
+
+  tab = open_job(:lodge, Faults { slack_across: 4, skew: -1 })
+  draw(tab, keys)
+  tab.type("East–west slack", "4")
+  tab.type("Skew", "-1")
+  tab.click("Print the cottage")
+  if why.contains("doubt") { tab.click("Print anyway") }
+  expect tab.is_visible(role(:img, "2 of 3 stars"))
+  expect tab.has_text(css(".awards li:not(.earned)"), why)
+
+  tab.click("The lane")
+  expect tab.count(role(:img, "2 of 3 stars")) == 1
+}
