@@ -88,6 +88,14 @@ proof fn only_right_dials_fit(moves: [Wall], faults: Faults, dials: Faults) {
   }
 
   claim dials == faults
+
+  prove not printer.is_reversal(moves[..1], moves[1])
+  prove printer.is_reversal(moves[..7], moves[7])
+  prove printer.is_reversal(moves[..9], moves[9])
+  prove dials.gearing == faults.gearing and dials.skew == faults.skew
+  prove dials.slack_across == faults.slack_across and dials.slack_along == faults.slack_along
+  prove dials.slip_across == faults.slip_across
+  prove dials.slip_along == faults.slip_along
 }
 
 spec fn first_two_courses(design: Design) -> [Wall] {

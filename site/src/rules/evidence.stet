@@ -80,6 +80,13 @@ pub fn weigh(job: Job, done: [Survey]) -> Evidence {
   prove if fitting.size > 0 { could_be(job, done, fitting[0]) }
   prove if fitting.size > 1 { could_be(job, done, fitting[1]) and fitting[1] != fitting[0] }
   prove every fault: Fault {
+    every faults in fitting {
+      could_be(job, done, faults)
+        and (not settle(job, done, fault) or faults.size(fault) == fitting[0].size(fault))
+    }
+  }
+
+  prove every fault: Fault {
     fitting.all(faults => faults.size(fault) == fitting[0].size(fault)) == settle(job, done, fault)
   }
 
