@@ -179,16 +179,11 @@ pub fn build(design: Design, faults: Faults, dials: Faults) -> Cottage {
   built = Cottage { design, courses: into_courses(spots, design.courses), is_true }
   proof if built.is_on_plan() {
     prove every i in 0..7 { built.courses[0].corners[i] == design.corners()[i] }
-    prove every i in 0..7 { built.courses[1].corners[i] == design.corners()[i] }
     prove every i in 0..7 {
       spots[i] == design.corners()[i] and spots[6 + 2 * i] == design.corners()[i]
     }
 
     prove flaws[1] == Flaw {}
-    prove flaws[4].extra == 0
-    prove flaws[5].extra == 0
-    prove flaws[14].extra == flaws[15].extra
-    prove flaws[16].extra == flaws[17].extra
     only_right_dials_meet_the_plan(design, moves, faults, dials, flaws)
   }
 
@@ -244,19 +239,9 @@ pub fn Cottage.worst_error(self) -> Int {
 
   plan = @design.corners()
   var worst = 0
-  for at, course in @courses {
-    invariant every done in @courses[..at] {
-      every j in 0..7 { distance(done.corners[j], plan[j]) <= worst }
-    }
-
-    invariant worst == 0 or any seen in @courses {
-      any j in 0..7 { distance(seen.corners[j], plan[j]) == worst }
-    }
-
+  for course in @courses {
     spec before = worst
     for i, corner in course.corners {
-      invariant worst >= before
-        and every j in 0..i { distance(course.corners[j], plan[j]) <= worst }
       invariant worst == before or any j in 0..7 { distance(course.corners[j], plan[j]) == worst }
 
       worst = max(worst, max((corner.x - plan[i].x).abs(), (corner.y - plan[i].y).abs()))

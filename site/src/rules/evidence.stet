@@ -40,7 +40,8 @@ pub spec fn leave_no_doubt(job: Job, done: [Survey]) -> Bool {
   }
 }
 
-spec fn settle(job: Job, done: [Survey], fault: Fault) -> Bool {
+// Whether all the printers that could have laid these tests have the same size of this fault.
+spec fn is_settled(job: Job, done: [Survey], fault: Fault) -> Bool {
   every one: Faults {
     every other: Faults {
       if could_be(job, done, one) and could_be(job, done, other) {
@@ -54,48 +55,43 @@ pub fn weigh(job: Job, done: [Survey]) -> Evidence {
   claim result.printer_count == job.printers().count(faults => could_be(job, done, faults))
   claim (result.printer_count == 1) == leave_no_doubt(job, done)
   claim every fault: Fault {
-    result.settled.has(fault) == (job.suspects(fault) and settle(job, done, fault))
+    result.settled.has(fault) == (job.suspects(fault) and is_settled(job, done, fault))
   }
 
   printers = job.printers()
   fitting = printers.filter(faults => done.all(survey => survey.fits(faults)))
-  prove every faults in printers {
-    done.all(survey => survey.fits(faults)) == could_be(job, done, faults)
+  proof filter_same(
+    printers,
+    faults => done.all(survey => survey.fits(faults)),
+    faults => could_be(job, done, faults),
+  )
+
+  proof one_is_left(job, done, fitting)
+  settled = job.suspect_list().filter(fault => agree_on(fitting, fault))
+  prove every fault: Fault { agree_on(fitting, fault) == is_settled(job, done, fault) } by {
+    agreeing_settles(job, done, fitting, fault)
   }
 
-  prove fitting == printers.filter(faults => could_be(job, done, faults)) by {
-    filter_same(
-      printers,
-      faults => done.all(survey => survey.fits(faults)),
-      faults => could_be(job, done, faults),
-    )
-  }
+  Evidence { printer_count: fitting.size, settled }
+}
 
-  prove every faults: Faults { fitting.has(faults) == could_be(job, done, faults) }
-  prove fitting.all_distinct(faults => faults)
+fn agree_on(printers: [Faults], fault: Fault) -> Bool {
+  printers.all(faults => faults.size(fault) == printers[0].size(fault))
+}
+
+proof fn one_is_left(job: Job, done: [Survey], fitting: [Faults]) {
+  require every faults: Faults { fitting.has(faults) == could_be(job, done, faults) }
+  require fitting.all_distinct(faults => faults)
+  claim (fitting.size == 1) == leave_no_doubt(job, done)
+
   prove if fitting.size == 1 {
     every other: Faults { could_be(job, done, other) == (other == fitting[0]) }
   }
+}
 
-  prove if fitting.size > 0 { could_be(job, done, fitting[0]) }
-  prove if fitting.size > 1 { could_be(job, done, fitting[1]) and fitting[1] != fitting[0] }
-  prove every fault: Fault {
-    every faults in fitting {
-      could_be(job, done, faults)
-        and (not settle(job, done, fault) or faults.size(fault) == fitting[0].size(fault))
-    }
-  }
-
-  prove every fault: Fault {
-    fitting.all(faults => faults.size(fault) == fitting[0].size(fault)) == settle(job, done, fault)
-  }
-
-  Evidence {
-    printer_count: fitting.size,
-    settled: job.suspect_list().filter(fault => {
-      fitting.all(faults => faults.size(fault) == fitting[0].size(fault))
-    }),
-  }
+proof fn agreeing_settles(job: Job, done: [Survey], fitting: [Faults], fault: Fault) {
+  require every faults: Faults { fitting.has(faults) == could_be(job, done, faults) }
+  claim agree_on(fitting, fault) == is_settled(job, done, fault)
 }
 
 // Why the dials can't be trusted yet.

@@ -81,7 +81,6 @@ pub fn Route.pegs(self) -> List<Peg> {
   var passed: List<Peg> = [peg]
   for at, heading in @moves {
     invariant passed.size == at + 1 and peg == passed[at]
-    invariant every i, seen in passed { seen.x == @x_after(i) and seen.y == @y_after(i) }
 
     peg = peg.moved(heading)
     passed.push(peg)
