@@ -120,3 +120,19 @@ test "the verdict says whether par was missed by concrete or by doubt" {
   tab.click("The lane")
   expect tab.count(role(:img, "2 of 3 stars")) == 1
 }
+
+test "each crooked cottage is counted, and a dial is marked with its latest wrong setting" {
+  tab = diagnosed_lodge()
+  for wrong in ["1", "6"] {
+    tab.type("East–west slack", wrong)
+    tab.click("Print the cottage")
+    tab.click("Print anyway")
+    tab.click("Back to the dials")
+    expect tab.texts(css(".dial .warning")) == ["Not {wrong}"]
+  }
+
+  tab.type("East–west slack", "4")
+  tab.click("Print the cottage")
+  expect tab.texts(css(".awards li:not(.earned)"))
+    == ["It took 3 cottages. Get it right first time for a star."]
+}
