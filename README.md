@@ -38,34 +38,62 @@ corrections off.
 
 ## The rules that it keeps
 
-These are proved, in site/src/rules:
+These are proved, in site/src/rules, with a note wherever a proof stops:
 
-- **Faults have fixed whole-number sizes.** No test, dial or cottage changes them.
+- **Faults have fixed whole-number sizes.** No test, dial or cottage changes them, or takes back an
+  earlier test or cottage. Only a new printer does, and that starts its job afresh.
+- **One job can't spoil another.** Starting, testing, dialing or building at one job leaves every
+  other job's faults, tests, charges, dials and stars as they were.
+- **Each fault does to a wall what the table above says,** and faults on one wall add up.
 - **The same path from a reset prints the same way,** whatever has happened in between.
 - **Tests are charged by their length before printing.** The concrete that's left is always the
-  budget less the length of every test, and is never negative. A test is refused only if it's empty,
-  costs too much or the job is finished, and then nothing changes. That the page saves the charge
-  before it shows any concrete is only tested.
+  budget less the length of every test, and is never negative. Once a job is started, a test is
+  refused only if it's empty, costs too much or the job is finished, and then nothing changes. That
+  the page saves the charge before it shows any concrete is only tested.
 - **Only faults that the built-in shapes can tell apart are combined.** Two printers that a job could
   have never lay all of that job's shapes alike, and its budget covers printing them all.
-- **The right dials correct any path, and only the right dials pass inspection.** That's proved of
-  each wall's length and drift. Adding those up into corners, and drawing them, is only tested.
-- **Printing a cottage never lowers a job's best stars.**
+- **The advice and the badges can be trusted.** Every printer that the job allows is weighed once,
+  and the real one is never ruled out. After the first test, "no other printer fits" is chosen just
+  when the dials are the only printer that does, and then they're right. A dial is "Tested" just when
+  all the printers that fit agree on it. The shape that the advice names settles the fault that it
+  names. The wording, and which tests the page has weighed while one is printing, are only tested.
+- **A dial turns to the size that's asked for,** if it's a suspect's, the size is in range and the job
+  isn't finished. No other dial moves.
+- **The right dials correct any path, and only the right dials pass inspection.** A cottage that fails
+  has a corner off the plan. The inspector gives the worst corner's error, east or north, and blames
+  just the dials that were wrong. That a cottage's corners are gathered into the right courses, and so
+  that a passed one has them all on the plan, is only tested, against a square-by-square model.
+- **Each star is earned just as it's described above.** A job keeps the most stars that one printer has
+  earned there, and nothing lowers that.
+- **A path that's drawn stays on the bed, and never lays a square twice.** Its walls are the squares
+  that were drawn. That a built-in shape is placed on the bed is only tested, for each shape, and a
+  path that's read from storage isn't checked.
+
+The proofs are about those functions, and say nothing of a call that panics. They take as given each
+job's suspects, count of faults, budget and par, and `Job.allows`, which says what printers it can
+have. The tests count those printers by hand. In site/src/pictures, it's also proved that a pointer
+over the bed picks a peg within half a square each way. The compiler checks that only the four moves
+in site/src/page/game.stet write to storage.
 
 These are only tested:
 
-- What each fault does to a wall, by hand and against a model that turns the motors a step at a time.
 - That par can be met on every job, whichever printer it has. Par isn't claimed to be the least.
-- The advice, the "Tested" badges and which stars are earned.
-- That a drawn path stays on the bed.
-- All that the page shows and does: the pictures, the table, drawing by mouse, touch and keys,
+- That the page calls those rules with the right job and values, and that its text gives away nothing
+  about a fault that no test has paid for.
+- All else that the page shows and does: the pictures, the table, drawing by mouse, touch and keys,
   reloading, two windows at once, storage that's full or damaged, and a phone's screen.
 
-The game is kept in the browser's storage, so anyone who looks there can read the faults.
+These are checked as it runs: a saved game is read only if each job's faults are allowed and its
+charges add up, and otherwise the whole game starts afresh. Most indexes and sums outside the rules,
+and a few inside, are guarded and not proved.
+
+The game is kept in the browser's storage, so anyone who looks there can read the faults. That
+storage has no lock, so if two windows save within a few milliseconds, one move may be lost.
 
 ## The code
 
-- site/src/rules has the printer and the game, with no vars or views.
+- site/src/rules has the printer and the game, with no vars or views. proofs/ keeps the proofs that
+  took a long search.
 - site/src/pictures turns those into lists of marks, which tests can read back.
 - site/src/page has the views, the saved game and the one file that paints a canvas.
 
