@@ -63,8 +63,8 @@ These are proved, in site/src/rules, with a note wherever a proof stops:
   has a corner off the plan. The inspector gives the worst corner's error, east or north, and blames
   just the dials that were wrong. That a cottage's corners are gathered into the right courses, and so
   that a passed one has them all on the plan, is only tested, against a square-by-square model.
-- **Each star is earned just as it's described above.** A job keeps the most stars that one printer has
-  earned there, and nothing lowers that.
+- **Each star is earned just as it's described above.** A job keeps the most stars that one printer
+  has earned there, and nothing lowers that.
 - **A path that's drawn stays on the bed, and never lays a square twice.** Its walls are the squares
   that were drawn. That a built-in shape is placed on the bed is only tested, for each shape, and a
   path that's read from storage isn't checked.

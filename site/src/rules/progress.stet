@@ -109,6 +109,7 @@ pub fn Progress.turn_dial(edit self, job: Job, fault: Fault, size: Int) {
   if edit @visits.get(job) is some(visit) { visit.turn_dial(fault, size) }
 }
 
+// For the claim above, which can't call a method that edits.
 fn with_dial(take visit: Visit, fault: Fault, size: Int) -> Visit {
   visit.turn_dial(fault, size)
   visit
