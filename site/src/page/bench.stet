@@ -42,7 +42,7 @@ pub view Bench(visit: Visit, surveys: List<Survey>, edit printed: F64) {
 
   fn print_draft() {
     route = @draft else return
-    index = game.buy_test(visit.job, route) else return
+    index = game.buy_test(visit, route) else return
     (@draft, @chosen) = (none, :printed(index))
     @history.clear()
     Window.focus("draw-another")

@@ -8,7 +8,7 @@ import ./words
 import ../rules/evidence
 import ../rules/visit { Visit }
 
-pub view Floor(visit: Visit, on.build) {
+pub view Floor(visit: Visit, on.build: Visit) {
   var printed = 1.0
   live surveys = evidence.surveys(visit)
   live job = visit.job
@@ -22,6 +22,7 @@ pub view Floor(visit: Visit, on.build) {
   action ask_to_build() {
     skip if running
 
+    seen = copy visit
     if @doubt is some(reason) {
       stakes = if visit.attempts.is_empty() { " A crooked cottage costs a star." } else { "" }
       is_sure = await dialog.confirm(
@@ -33,7 +34,7 @@ pub view Floor(visit: Visit, on.build) {
       if not is_sure { return }
     }
 
-    await on.build()
+    await on.build(seen)
   }
 
   <div class="floor">

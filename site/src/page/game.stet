@@ -4,25 +4,26 @@ import ../rules/faults { Fault }
 import ../rules/jobs { Job }
 import ../rules/progress { Progress }
 import ../rules/route { Route }
+import ../rules/visit { Visit }
 
 live saved = storage.slot("crooked-house", Progress())
 
 pub live so_far = @saved.value
 
-pub fn start_over(job: Job) {
+pub fn start_over(job: Job, seen: Visit?) -> Bool {
   seed = Random.below(1_000_000_000)
-  @saved.change(it => it.start(job, seed))
+  @saved.change(it => it.start(job, seen, seed))
 }
 
 // Charges for a test and saves it, all before any of it is shown. Returns its place among the job's
 // tests, or none if it was refused.
-pub fn buy_test(job: Job, route: Route) -> Size? {
-  if not @saved.change(it => it.buy_test(job, route)) { return none }
-  (try @so_far.visit(job)).tests.size - 1
+pub fn buy_test(seen: Visit, route: Route) -> Size? {
+  if not @saved.change(it => it.buy_test(seen, route)) { return none }
+  seen.tests.size
 }
 
 pub fn turn_dial(job: Job, fault: Fault, size: Int) {
   @saved.change(it => it.turn_dial(job, fault, size))
 }
 
-pub fn print_cottage(job: Job) { @saved.change(it => it.print_cottage(job)) }
+pub fn print_cottage(seen: Visit) -> Bool { @saved.change(it => it.print_cottage(seen)) }

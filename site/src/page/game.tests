@@ -1,6 +1,6 @@
 import json
-import test_tabs { css, open_tab }
-import ./helpers { open_job }
+import test_tabs { BrowserTab, css, open_tab }
+import ./helpers { draw, open_job }
 import ../rules/faults { Faults }
 import ../rules/shapes { Shape }
 import ../rules/visit { Visit }
@@ -34,4 +34,41 @@ test "a yes about one printer doesn't print a cottage on the one that replaced i
   tab.click("Print anyway")
   expect not tab.is_visible("Still seasick")
   expect other.is_visible("30 of 30 left") and other.count(css(".dial .warning")) == 0
+}
+
+// Each way to make a move that can't be taken back.
+type Move = print_test | print_cottage | print_anyway | start_again | play_again
+
+// Takes every step of a move but the last, and returns the button that's left to press.
+fn prepare(tab: BrowserTab, move: Move) -> Text {
+  draw(tab, "up right down enter")
+  if move != :print_anyway { tab.type("North–south slack", "2") }
+  (first, last) = match move {
+    :print_test => ("Hairpin", "Print test for 8")
+    :print_cottage => ("Test 1", "Print the cottage")
+    :print_anyway => ("Print the cottage", "Print anyway")
+    :start_again => ("New printer", "Start again")
+    :play_again => ("Print the cottage", "Play again, with new faults")
+  }
+
+  tab.click(first)
+  last
+}
+
+test "a move that can't be taken back is made only on the job that the player saw" {
+  set_time_limit(120s)
+  move = each(Move.all)
+  tab = open_job(:shed, Faults { slack_along: 2 })
+  button = prepare(tab, move)
+
+  // A window can be overtaken if it misses a save, or while it's asking a question.
+  is_heard = move is :print_anyway | :start_again and each(false, true)
+  var theirs = Visit(:shed, Faults { slack_across: 5 })
+  _ = theirs.buy_test(Route.centered(Shape.arch.walls()))
+  text = json.fill(`{"visits": [["shed", ?]]}`, theirs)
+  tab.store(:local, "crooked-house", text, is_heard: is_heard)
+
+  tab.click(button)
+  now = json.decode<Progress>(tab.stored(:local, "crooked-house") else panic("nothing is saved"))
+  expect now.visit(:shed) == theirs and tab.is_visible("22 of 30 left")
 }

@@ -7,6 +7,7 @@ import ./handover { Handover }
 import ./help { Help }
 import ./words
 import ../rules/jobs { Job }
+import ../rules/visit { Visit }
 
 pub view Workshop(job: Job) {
   var has_just_built = false
@@ -18,30 +19,30 @@ pub view Workshop(job: Job) {
   task deliver_printer {
     run while @visit is none
 
-    game.start_over(job)
+    _ = game.start_over(job, none)
   }
 
-  fn build() {
-    game.print_cottage(job)
+  fn build(seen: Visit) {
+    if not game.print_cottage(seen) { return }
     @has_just_built = true
     Window.scroll_into_view("top")
   }
 
-  fn start_over() {
-    game.start_over(job)
-    @has_just_built = false
+  fn start_over(seen: Visit?) {
+    if game.start_over(job, seen) { @has_just_built = false }
   }
 
   action ask_to_start_over() {
     skip if running
 
+    seen = copy @visit
     is_sure = await dialog.confirm(
       "Send for a new printer?",
       detail: "It comes with new faults and fresh concrete. This one’s tests are thrown away.",
       accept: "Start again",
       decline: "Keep this one",
     )
-    if is_sure { start_over() }
+    if is_sure { start_over(seen) }
   }
 
   <title>"{job.title} · The Crooked House Printer"</title>
@@ -66,10 +67,10 @@ pub view Workshop(job: Job) {
           built={built}
           is_new={@has_just_built}
           on.back={@has_just_built = false}
-          on.again={start_over()}
+          on.again={start_over(visit)}
         />
       } else {
-        <Floor visit={visit} on.build={build()}/>
+        <Floor visit={visit} on.build={build(value)}/>
       }
     }
     if @is_help_open { <Help on.close={@is_help_open = false}/> }

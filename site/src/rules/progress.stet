@@ -74,32 +74,37 @@ pub fn Progress.visit(self, job: Job) -> Visit? {
 
 pub fn Progress.best_stars(self, job: Job) -> Int { @best.get(job) else 0 }
 
+// A new printer, a test and a cottage can't be taken back, so each names the visit that the player
+// had `seen`. If another window has changed that since, the move is refused.
+
 // Sends a new printer to the job, in place of any that was there.
-pub fn Progress.start(edit self, job: Job, seed: Int) {
+pub fn Progress.start(edit self, job: Job, seen: Visit?, seed: Int) -> Bool {
   claim spares_other_jobs(old self, self, job) and identical(@best, old @best)
-  claim @visit(job) is some(visit) and visit.is_untouched()
+  claim result == (old @visit(job) == seen)
+  claim if result { @visit(job) is some(visit) and visit.is_untouched() } else { self == old self }
 
   @visits[job] = Visit(job, job.pick_printer(seed))
+  true
 }
 
-pub fn Progress.buy_test(edit self, job: Job, route: Route) -> Bool {
-  claim spares_other_jobs(old self, self, job) and identical(@best, old @best)
+pub fn Progress.buy_test(edit self, seen: Visit, route: Route) -> Bool {
+  claim spares_other_jobs(old self, self, seen.job) and identical(@best, old @best)
   claim result
-    == (old @visit(job) is some(was)
-      and not was.is_finished()
-      and 1 <= route.length() <= was.concrete)
+    == (old @visit(seen.job) == seen
+      and not seen.is_finished()
+      and 1 <= route.length() <= seen.concrete)
   claim result or self == old self
 
   // A test is charged to its own job, by its length.
   claim if result {
-    (was, now) = ((old @visits)[job], @visits[job])
+    (was, now) = ((old @visits)[seen.job], @visits[seen.job])
     now.concrete == was.concrete - route.length()
       and now.tests == was.tests + [route]
       and now.dials == was.dials
       and now.attempts == was.attempts
   }
 
-  if edit @visits.get(job) is some(visit) { visit.buy_test(route) } else { false }
+  if edit @visits.get(seen.job) is some(visit) { visit.buy_test(route) } else { false }
 }
 
 pub fn Progress.turn_dial(edit self, job: Job, fault: Fault, size: Int) {
@@ -115,19 +120,23 @@ fn with_dial(take visit: Visit, fault: Fault, size: Int) -> Visit {
   visit
 }
 
-pub fn Progress.print_cottage(edit self, job: Job) {
-  claim spares_other_jobs(old self, self, job)
-  claim match old @visit(job) {
-    none => self == old self
-    some(was) => @visit(job) is some(now)
-      and (was.is_finished() or now.attempts == was.attempts + [was.dials])
-      and now.tests == was.tests
-      and now.dials == was.dials
-      and @best_stars(job) == max(old @best_stars(job), stars(now).size)
+pub fn Progress.print_cottage(edit self, seen: Visit) -> Bool {
+  claim spares_other_jobs(old self, self, seen.job)
+  claim result == (old @visit(seen.job) == seen)
+  claim result or self == old self
+  claim if result {
+    @visit(seen.job) is some(now)
+      and (seen.is_finished() or now.attempts == seen.attempts + [seen.dials])
+      and now.tests == seen.tests
+      and now.dials == seen.dials
+      and @best_stars(seen.job) == max(old @best_stars(seen.job), stars(now).size)
   }
 
-  if edit @visits.get(job) is some(visit) {
+  if edit @visits.get(seen.job) is some(visit) {
     visit.print_cottage()
-    @best[job] = max(@best.get(job) else 0, stars(visit).size)
+    @best[seen.job] = max(@best.get(seen.job) else 0, stars(visit).size)
+    return true
   }
+
+  false
 }

@@ -50,17 +50,17 @@ test "a new printer starts afresh, and the job keeps its stars" {
   var progress = Progress()
   progress.visits[:shed] = played(1, [])
   progress.turn_dial(:shed, :slack_along, 4)
-  progress.print_cottage(:shed)
-  progress.start(:shed, 1)
-  progress.print_cottage(:shed)
+  expect progress.print_cottage(copy progress.visits[:shed])
+  expect progress.start(:shed, progress.visit(:shed), 1)
+  expect progress.print_cottage(copy progress.visits[:shed])
   expect progress.best_stars(:shed) == 3 and progress.best_stars(:barn) == 0
   expect progress.visit(:shed)?.concrete == 30
 }
 
 test "a job that hasn't been started can't be tested, dialed or built" {
   var progress = Progress()
-  expect not progress.buy_test(:shed, small_loop())
+  expect not progress.buy_test(played(0, []), small_loop())
   progress.turn_dial(:shed, :slack_along, 4)
-  progress.print_cottage(:shed)
+  expect not progress.print_cottage(played(0, []))
   expect progress == Progress()
 }
