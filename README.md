@@ -44,12 +44,15 @@ These are proved, in site/src/rules, with a note wherever a proof stops:
   earlier test or cottage. Only a new printer does, and that starts its job afresh.
 - **One job can't spoil another.** Starting, testing, dialing or building at one job leaves every
   other job's faults, tests, charges, dials and stars as they were.
+- **A move that can't be taken back is made only on the job that you saw.** If another window has
+  changed that job since, a test, a cottage or a new printer is refused, and nothing changes.
 - **Each fault does to a wall what the table above says,** and faults on one wall add up.
 - **The same path from a reset prints the same way,** whatever has happened in between.
 - **Tests are charged by their length before printing.** The concrete that's left is always the
   budget less the length of every test, and is never negative. Once a job is started, a test is
-  refused only if it's empty, costs too much or the job is finished, and then nothing changes. That
-  the page saves the charge before it shows any concrete is only tested.
+  refused only if it's empty or costs too much, or the job is finished or has been changed by
+  another window, and then nothing changes. That the page saves the charge before it shows any
+  concrete is only tested.
 - **Only faults that the built-in shapes can tell apart are combined.** Two printers that a job could
   have never lay all of that job's shapes alike, and its budget covers printing them all.
 - **The advice and the badges can be trusted.** Every printer that the job allows is weighed once,
@@ -97,6 +100,6 @@ storage has no lock, so if two windows save within a few milliseconds, one move 
 - site/src/pictures turns those into lists of marks, which tests can read back.
 - site/src/page has the views, the saved game and the one file that paints a canvas.
 
-The page uses Stet's look, icons, tabs, dialogs, shortcuts, extra/undo and extra/data_table. It leaves
-out extra/zoomable, since a drag on the bed has to draw and a printed test frames itself. It has no
-toasts or tooltips, since the advice and each dial's meaning are needed all the time, and on a phone.
+The page uses Stet's look, icons, tabs, dialogs, toasts, shortcuts, extra/undo and extra/data_table.
+It leaves out extra/zoomable, since a drag on the bed has to draw and a printed test frames itself.
+It has no tooltips, since each dial's meaning is needed all the time, and on a phone.

@@ -71,4 +71,5 @@ test "a move that can't be taken back is made only on the job that the player sa
   tab.click(button)
   now = json.decode<Progress>(tab.stored(:local, "crooked-house") else panic("nothing is saved"))
   expect now.visit(:shed) == theirs and tab.is_visible("22 of 30 left")
+  expect tab.is_visible("Another window has changed this job, so nothing was done.")
 }

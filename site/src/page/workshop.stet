@@ -1,6 +1,7 @@
 // The screen for one job.
 import icons { Icon }
 import widgets/dialog
+import widgets/toasts
 import ./floor { Floor }
 import ./game
 import ./handover { Handover }
@@ -75,5 +76,6 @@ pub view Workshop(job: Job) {
     }
     if @is_help_open { <Help on.close={@is_help_open = false}/> }
     <dialog.ConfirmDialog/>
+    <toasts.ToastList/>
   </main>
 }

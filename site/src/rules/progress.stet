@@ -83,6 +83,7 @@ pub fn Progress.start(edit self, job: Job, seen: Visit?, seed: Int) -> Bool {
   claim result == (old @visit(job) == seen)
   claim if result { @visit(job) is some(visit) and visit.is_untouched() } else { self == old self }
 
+  if @visit(job) != seen { return false }
   @visits[job] = Visit(job, job.pick_printer(seed))
   true
 }
@@ -104,7 +105,7 @@ pub fn Progress.buy_test(edit self, seen: Visit, route: Route) -> Bool {
       and now.attempts == was.attempts
   }
 
-  if edit @visits.get(seen.job) is some(visit) { visit.buy_test(route) } else { false }
+  @visit(seen.job) == seen and @visits[seen.job].buy_test(route)
 }
 
 pub fn Progress.turn_dial(edit self, job: Job, fault: Fault, size: Int) {
@@ -132,11 +133,9 @@ pub fn Progress.print_cottage(edit self, seen: Visit) -> Bool {
       and @best_stars(seen.job) == max(old @best_stars(seen.job), stars(now).size)
   }
 
-  if edit @visits.get(seen.job) is some(visit) {
-    visit.print_cottage()
-    @best[seen.job] = max(@best.get(seen.job) else 0, stars(visit).size)
-    return true
-  }
-
-  false
+  if @visit(seen.job) != seen { return false }
+  edit visit = @visits[seen.job]
+  visit.print_cottage()
+  @best[seen.job] = max(@best.get(seen.job) else 0, stars(visit).size)
+  true
 }
