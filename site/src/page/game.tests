@@ -1,5 +1,5 @@
 import json
-import test_tabs { BrowserTab, css, open_tab }
+import test_tabs { BrowserTab, css, open_tab, role }
 import ./helpers { draw, open_job }
 import ../rules/faults { Faults }
 import ../rules/shapes { Shape }
@@ -72,4 +72,21 @@ test "a move that can't be taken back is made only on the job that the player sa
   now = json.decode<Progress>(tab.stored(:local, "crooked-house") else panic("nothing is saved"))
   expect now.visit(:shed) == theirs and tab.is_visible("22 of 30 left")
   expect tab.is_visible("Another window has changed this job, so nothing was done.")
+}
+
+test "a damaged job starts afresh, and the stars and the other jobs are kept" {
+  tab = open_job(:shed, Faults { slack_along: 2 })
+  draw(tab, "up right down enter")
+  tab.type("North–south slack", "2")
+  tab.click("Print the cottage")
+  tab.click("Next: Skew-Whiff Lodge")
+
+  text = tab.stored(:local, "crooked-house") else panic("nothing is saved")
+  tab.store(:local, "crooked-house", text.replace(`"concrete":24`, `"concrete":23`))
+  tab.reload()
+  expect tab.is_visible("24 of 24 left")
+  tab.click("The lane")
+  expect tab.count(role(:img, "3 of 3 stars")) == 1
+  tab.click(css("h3", text: "1. The Potting Shed"))
+  expect tab.is_visible("Straight as a die!")
 }
