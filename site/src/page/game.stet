@@ -7,7 +7,7 @@ import ../rules/progress { Progress }
 import ../rules/route { Route }
 import ../rules/visit { Visit }
 
-live saved = storage.slot("crooked-house", Progress())
+live saved = storage.slot("crooked-house", Progress(), from_text: Progress.read)
 
 pub live so_far = @saved.value
 

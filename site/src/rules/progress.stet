@@ -66,6 +66,9 @@ pub fn Progress.new() -> Progress {
   Progress {}
 }
 
+// Reads a saved game.
+pub fn Progress.read(text: Str) -> Progress? { json.try_decode<Progress>(text) }
+
 pub fn Progress.visit(self, job: Job) -> Visit? {
   claim (result is some(visit) and visit.job == job) == @visits.has(job)
 

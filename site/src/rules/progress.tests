@@ -64,3 +64,47 @@ test "a job that hasn't been started can't be tested, dialed or built" {
   expect not progress.print_cottage(played(0, []))
   expect progress == Progress()
 }
+
+// A game in which every job has a printer, a test and some stars.
+fn game_in_progress() -> Progress {
+  var progress = Progress()
+  for job in Job.all {
+    var visit = Visit(job, job.pick_printer(1))
+    _ = visit.buy_test(small_loop())
+    progress.visits[job] = visit
+    progress.best[job] = 1 + Int(job) % 3
+  }
+
+  progress
+}
+
+const whole_game = game_in_progress()
+
+// Changes one letter or digit of some JSON, wherever `place` falls among them.
+fn garbled(text: Str, place: Size) -> Text {
+  places = List.filled_by(text.size, i => i).filter(i => text[i] is 'a'..='z' | '0'..='9')
+  at = places[place % places.size]
+  "{text[..at]}{if text[at].is_digit() { "7" } else { "z" }}{text[at + 1..]}"
+}
+
+test "damage to one job's visit or stars loses nothing else" (
+  damaged: Job,
+  is_visit: Bool,
+  place: u16,
+) {
+  entry = if is_visit {
+    json.encode((damaged, whole_game.visits[damaged]))
+  } else {
+    json.encode((damaged, whole_game.best[damaged]))
+  }
+
+  text = json.encode(whole_game)
+  expect text.contains(entry)
+  kept = Progress.read(text.replace(entry, garbled(entry, place))) else Progress()
+  for job in Job.all {
+    if job != damaged or not is_visit { expect kept.visit(job) == whole_game.visit(job) }
+    if job != damaged or is_visit { expect kept.best_stars(job) == whole_game.best_stars(job) }
+  }
+}
+
+expect Progress.read(json.encode(whole_game)) == whole_game
