@@ -86,9 +86,9 @@ These are only tested:
 - All else that the page shows and does: the pictures, the table, drawing by mouse, touch and keys,
   reloading, two windows at once, storage that's full or damaged, and a phone's screen.
 
-These are checked as it runs: a saved game is read only if each job's faults are allowed and its
-charges add up, and otherwise the whole game starts afresh. Most indexes and sums outside the rules,
-and a few inside, are guarded and not proved.
+These are checked as it runs: a saved job is read only if its faults are allowed and its charges add
+up. Otherwise that job gets a new printer, and the stars and the other jobs are kept. Most indexes
+and sums outside the rules, and a few inside, are guarded and not proved.
 
 The game is kept in the browser's storage, so anyone who looks there can read the faults. That
 storage has no lock, so if two windows save within a few milliseconds, one move may be lost.

@@ -82,9 +82,10 @@ test "a damaged job starts afresh, and the stars and the other jobs are kept" {
   tab.click("Next: Skew-Whiff Lodge")
 
   text = tab.stored(:local, "crooked-house") else panic("nothing is saved")
-  tab.store(:local, "crooked-house", text.replace(`"concrete":24`, `"concrete":23`))
+  damaged = text.replace(`"concrete":24`, `"concrete":23`)
+  tab.store(:local, "crooked-house", damaged)
   tab.reload()
-  expect tab.is_visible("24 of 24 left")
+  expect tab.is_visible("24 of 24 left") and tab.stored(:local, "crooked-house.replaced") == damaged
   tab.click("The lane")
   expect tab.count(role(:img, "3 of 3 stars")) == 1
   tab.click(css("h3", text: "1. The Potting Shed"))

@@ -66,8 +66,28 @@ pub fn Progress.new() -> Progress {
   Progress {}
 }
 
-// Reads a saved game.
-pub fn Progress.read(text: Str) -> Progress? { json.try_decode<Progress>(text) }
+// A saved Progress, with each of its entries still unread.
+data Entries { visits: List<json.RawJson> = [], best: List<json.RawJson> = [] }
+Entries is Json
+
+// Reads a saved game. If a job's visit or stars are damaged, only that entry is left out.
+pub fn Progress.read(text: Str) -> Progress? {
+  if json.try_decode<Progress>(text) is some(whole) { return whole }
+
+  entries = try json.try_decode<Entries>(text)
+  var sound = Progress()
+  for entry in entries.visits {
+    (job, visit) = json.try_decode<(Job, Visit)>(entry.text()) else continue
+    if visit.job == job { sound.visits[job] = visit }
+  }
+
+  for entry in entries.best {
+    (job, count) = json.try_decode<(Job, Int)>(entry.text()) else continue
+    sound.best[job] = count
+  }
+
+  sound
+}
 
 pub fn Progress.visit(self, job: Job) -> Visit? {
   claim (result is some(visit) and visit.job == job) == @visits.has(job)

@@ -108,3 +108,9 @@ test "damage to one job's visit or stars loses nothing else" (
 }
 
 expect Progress.read(json.encode(whole_game)) == whole_game
+
+test "a visit that's saved under another job's name is left out" {
+  text = json.fill(`{"visits": [["barn", ?]], "best": [["barn", 2]]}`, played(1, []))
+  kept = Progress.read(text) else Progress()
+  expect kept.visits.is_empty() and kept.best_stars(:barn) == 2
+}
