@@ -107,3 +107,10 @@ test "the concrete is painted on the canvas, and again after the window changes 
   wait(100ms)
   expect middle_color(tab) == (216, 208, 190)
 }
+
+test "a draft is still there after a crooked cottage" {
+  tab = open_barn()
+  draw(tab, "up right down")
+  for button in ["Print the cottage", "Print anyway", "Back to the dials"] { tab.click(button) }
+  expect tab.is_visible("north 1, east 1, south 1")
+}
