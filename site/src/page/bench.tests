@@ -114,3 +114,21 @@ test "a draft is still there after a crooked cottage" {
   for button in ["Print the cottage", "Print anyway", "Back to the dials"] { tab.click(button) }
   expect tab.is_visible("north 1, east 1, south 1")
 }
+
+test "a draft and its Undo are kept, whichever screens are visited meanwhile" {
+  set_time_limit(120s)
+  detour: List<Text> = each(
+    ["How to play", "Close"],
+    ["New printer", "Start again"],
+    ["Print the cottage", "Print anyway", "Back to the dials"],
+    ["The lane", css("h3", text: "3. The Long Barn")],
+    ["The lane", "Go to The Potting Shed", "Arch", "The lane", css("h3", text: "3. The Long Barn")],
+  )
+
+  tab = open_barn()
+  draw(tab, "up right down")
+  for target in detour { tab.click(target) }
+  expect tab.is_visible("north 1, east 1, south 1")
+  tab.click("Undo")
+  expect tab.is_visible("north 1, east 1")
+}
