@@ -22,9 +22,13 @@ fn picture_size() -> Dot {
 }
 
 // `printed` is how much of the newest test is down, from 0 to 1.
-pub view Bench(visit: Visit, surveys: List<Survey>, edit printed: F64) {
-  var draft: Route? = none
-  var history = undo.History<Route?>.new()
+pub view Bench(
+  visit: Visit,
+  surveys: List<Survey>,
+  edit draft: Route?,
+  edit history: undo.History<Route?>,
+  edit printed: F64,
+) {
   var size = picture_size()
   var chosen: Tab = if visit.tests.is_empty() { :draft } else { :printed(visit.tests.size - 1) }
 
@@ -56,8 +60,9 @@ pub view Bench(visit: Visit, surveys: List<Survey>, edit printed: F64) {
   }
 
   fn load(shape: Shape) {
-    @history.change(edit @draft, it => it = Route.centered(shape.walls()))
-    @chosen = :draft
+    var route = @draft
+    @history.change(edit route, it => it = Route.centered(shape.walls()))
+    (@draft, @chosen) = (route, :draft)
   }
 
   fn draw_another() {

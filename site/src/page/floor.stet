@@ -1,12 +1,19 @@
 // The workshop floor, where a printer is tested and diagnosed.
 import icons { Icon }
+import extra/undo
 import widgets/dialog
 import ./bench { Bench }
 import ./dials { Dials }
 import ./tape { Tape }
 import ./words
 import ../rules/evidence
+import ../rules/jobs { Job }
+import ../rules/route { Route }
 import ../rules/visit { Visit }
+
+// Each job's unprinted path and its Undo, which are kept while other screens are shown.
+var drafts = List<Route?>.filled(Job.all.size, none)
+var histories = List.filled(Job.all.size, undo.History<Route?>.new())
 
 pub view Floor(visit: Visit, on.build: Visit) {
   var printed = 1.0
@@ -38,7 +45,13 @@ pub view Floor(visit: Visit, on.build: Visit) {
   }
 
   <div class="floor">
-    <Bench visit={visit} surveys={@surveys} printed={edit @printed}/>
+    <Bench
+      visit={visit}
+      surveys={@surveys}
+      draft={edit @drafts[Int(@job)]}
+      history={edit @histories[Int(@job)]}
+      printed={edit @printed}
+    />
     <aside>
       <Hopper visit={visit}/>
       <Dials visit={visit} known={@known} doubt={@doubt} is_printing={@printed < 1.0}>
