@@ -59,3 +59,29 @@ test "however far a print strays, it stays in the picture" (faults: Faults, pegs
 
 expect [letter(0), letter(25), letter(27)] == ["A", "Z", "B2"]
 expect reading(Flaw { extra: 2, drift: 8 }) == "2 long, 8 east"
+
+const phone = Dot(400.0, 320.0)
+
+// The labels with a reading that overlap another label, as they're painted.
+fn clashes(picture: Sketch) -> List<Text> {
+  boxes = picture.marks.filter_map(mark => match mark {
+    :tag(text, center, height, _, _) => (text, center, Dot(tag_width(text, height), height * 1.5))
+    else => none
+  })
+
+  boxes
+    .filter(
+      ((text, center, span)) => text.has(':') and boxes.any(((other, at, extent)) => {
+        other != text
+          and (center.x - at.x).abs() * 2.0 < span.x + extent.x
+          and (center.y - at.y).abs() * 2.0 < span.y + extent.y
+      })
+    )
+    .map(box => box.0)
+}
+
+test "the readings of two walls that stand side by side don't cover each other" {
+  comb = [Wall(:north, 3), Wall(:east, 1), Wall(:south, 3), Wall(:east, 1), Wall(:north, 3)]
+  survey = Survey { walls: comb, flaws: printer.print(Faults { skew: 2, gearing: 1 }, comb) }
+  expect clashes(draw(each(size, phone), Peg { x: 3, y: 2 }, survey, none, 1.0)) == []
+}
