@@ -1,5 +1,6 @@
 import ./sketch { Mark }
 import ../rules/route { Route }
+import ../rules/shapes { Shape }
 
 const size = Dot(760.0, 460.0)
 const hook: List<Wall> = [Wall(:east, 3), Wall(:north, 2), Wall(:west, 3)]
@@ -84,4 +85,24 @@ test "the readings of two walls that stand side by side don't cover each other" 
   comb = [Wall(:north, 3), Wall(:east, 1), Wall(:south, 3), Wall(:east, 1), Wall(:north, 3)]
   survey = Survey { walls: comb, flaws: printer.print(Faults { skew: 2, gearing: 1 }, comb) }
   expect clashes(draw(each(size, phone), Peg { x: 3, y: 2 }, survey, none, 1.0)) == []
+}
+
+test "every wall has a label, and no reading overlaps another label" (
+  faults: Faults,
+  dials: Faults,
+  pegs: List<(u8, u8)>,
+) {
+  var route = Route(Peg { x: 6, y: 4 })
+  route.step(:east)
+  for (x, y) in pegs { route.reach(Peg { x: x % 13, y: y % 9 }) }
+  survey = Survey { walls: route.walls(), flaws: printer.print(faults, route.walls()) }
+  picture = draw(each(size, phone), route.start, survey, dials, 1.0)
+  expect clashes(picture) == []
+  expect labels(picture).size == 1 + survey.walls.size
+}
+
+test "each wall of a built-in shape has its whole reading" (shape: Shape, faults: Faults) {
+  survey = Survey { walls: shape.walls(), flaws: printer.print(faults, shape.walls()) }
+  picture = draw(each(size, phone), Route.centered(survey.walls).start, survey, faults, 1.0)
+  expect labels(picture).count(text => text.has(':')) == survey.walls.size
 }
