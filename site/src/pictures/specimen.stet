@@ -14,6 +14,8 @@ pub const forecast_color = "#f2661f"
 // The camera moves in from the whole bed during this share of the printing.
 const share_for_zoom = 0.15
 
+const label_size = 14.0
+
 // `done` is how much of the test has been printed, from 0 to 1. The orange line is the
 // forecast: where the concrete would be if the dials were right.
 pub fn draw(size: Dot, start: Peg, survey: Survey, dials: Faults?, done: F64) -> Sketch {
@@ -40,8 +42,11 @@ pub fn draw(size: Dot, start: Peg, survey: Survey, dials: Faults?, done: F64) ->
     sketch.disc(expected[expected.size - 1], 5.5, forecast_color)
   }
 
-  for i, flaw in survey.flaws {
-    label(edit sketch, frame, trail, survey, i, forecast?.get(i) == flaw)
+  for i, words in captions(frame, trail, survey) {
+    is_explained = forecast?.get(i) == survey.flaws[i]
+    label = label_for(frame, trail, survey, i, if is_explained { ticked(words) } else { words })
+    background = if is_explained { "#b4ecc0" } else { "#ffe3a1" }
+    sketch.tag(label.text, label.center, label_size, "#22303c", background)
   }
 
   sketch
@@ -90,30 +95,45 @@ fn nozzle(edit sketch: Sketch, tip: Dot, cell: F64) {
   sketch.disc(tip, cell * 0.06, "#343e4c")
 }
 
-// A label goes beside its wall, on the side that's away from the middle of the picture. A wall
-// that's too short for a whole label gets just its letter, and the table has the rest.
-fn label(
-  edit sketch: Sketch,
-  frame: Frame,
-  corners: [Dot],
-  survey: Survey,
-  i: Size,
-  is_explained: Bool,
-) {
-  (wall, middle) = (survey.walls[i], (corners[i] + corners[i + 1]) / 2.0)
-  is_cramped = survey.walls.size > 6 and F64(wall.squares) * frame.cell < 110.0
-  words = if is_cramped { letter(i) } else { "{letter(i)}: {reading(survey.flaws[i])}" }
-  text = if is_explained { "{words} ✓" } else { words }
+data Label { text: Text, center: Dot }
+
+fn Label.overlaps(self, other: Label) -> Bool {
+  widths = tag_width(@text, label_size) + tag_width(other.text, label_size)
+  (@center.x - other.center.x).abs() < widths / 2.0
+    and (@center.y - other.center.y).abs() < label_size * 1.5
+}
+
+fn ticked(words: Str) -> Text { "{words} ✓" }
+
+// What each wall's label says. A wall that has no room for its reading gets just its letter, and
+// the table has the rest. There's always room for a tick, so a reading stays as the dials turn.
+fn captions(frame: Frame, corners: [Dot], survey: Survey) -> List<Text> {
+  var said = List.filled_by(survey.walls.size, i => letter(i))
+  var taken = List.filled_by(said.size, i => label_for(frame, corners, survey, i, ticked(said[i])))
+  for i, wall in survey.walls {
+    if survey.walls.size > 6 and F64(wall.squares) * frame.cell < 110.0 { continue }
+    words = "{letter(i)}: {reading(survey.flaws[i])}"
+    label = label_for(frame, corners, survey, i, ticked(words))
+    if (taken[..i] + taken[i + 1..]).any(other => label.overlaps(other)) { continue }
+    (said[i], taken[i]) = (words, label)
+  }
+
+  said
+}
+
+// A label goes beside its wall, on the side that's away from the middle of the picture.
+fn label_for(frame: Frame, corners: [Dot], survey: Survey, i: Size, text: Str) -> Label {
+  (middle, width) = ((corners[i] + corners[i + 1]) / 2.0, tag_width(text, label_size))
   (outward, gap) = (middle - frame.size / 2.0, frame.cell * 0.08 + 14.0)
-  offset = match wall.heading.axis {
+  offset = match survey.walls[i].heading.axis {
     :across => Dot(0.0, side(outward.y) * (gap + 11.0))
-    :along => Dot(side(outward.x) * (gap + tag_width(text, 14.0) / 2.0), 0.0)
+    :along => Dot(side(outward.x) * (gap + width / 2.0), 0.0)
   }
 
   // A label stays inside the picture, even if that puts it over its wall.
-  half = tag_width(text, 14.0) / 2.0 + 2.0
+  half = width / 2.0 + 2.0
   center = Dot((middle.x + offset.x).clamp(half, frame.size.x - half), middle.y + offset.y)
-  sketch.tag(text, center, 14.0, "#22303c", if is_explained { "#b4ecc0" } else { "#ffe3a1" })
+  Label { text, center }
 }
 
 fn side(distance: F64) -> F64 {
