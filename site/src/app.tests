@@ -1,4 +1,4 @@
-import test_tabs { css, open_tab, role, wait }
+import test_tabs { BrowserTab, css, open_tab, role, wait }
 
 with test_tabs
 
@@ -53,4 +53,27 @@ test "once every job is done, the printer on the first screen runs true" {
   expect tab.is_visible("6 of 6 cottages stand straight")
   expect tab.is_visible(role(:img, "A giant nozzle prints a straight cottage"))
   expect tab.count(css(".job .earned")) == 11
+}
+
+// The manor in a narrow window, where the test's picture stays at the top as the page scrolls.
+fn narrow_manor(width: Int, height: Int) -> BrowserTab {
+  tab = open_tab("/?job=manor")
+  tab.resize(width, height)
+  tab.click("Hairpin")
+  tab.click("Print test for 8")
+  wait(3s)
+  tab
+}
+
+fn is_focus_in_view(tab: BrowserTab) -> Bool {
+  (focused, picture) = (tab.bounding_box(css(":focus")), tab.bounding_box(css(".specimen")))
+  focused.y >= picture.y + picture.height
+}
+
+test "a dial that's reached by Shift+Tab isn't hidden behind the test's picture" {
+  tab = narrow_manor(360, 740)
+  tab.focus("Print the cottage")
+  tab.scroll_by(css("html"), 0.0, 2000.0)
+  for _ in 0..3 { tab.press("shift+tab") }
+  expect tab.is_focused("East–west slip") and is_focus_in_view(tab)
 }
