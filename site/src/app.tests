@@ -77,3 +77,19 @@ test "a dial that's reached by Shift+Tab isn't hidden behind the test's picture"
   for _ in 0..3 { tab.press("shift+tab") }
   expect tab.is_focused("East–west slip") and is_focus_in_view(tab)
 }
+
+test "no control that the keys reach is hidden behind the test's picture" {
+  set_time_limit(120s)
+  (width, height) = each((320, 600), (590, 600))
+  tab = narrow_manor(width, height)
+  tab.focus("Print the cottage")
+  tab.scroll_by(css("html"), 0.0, 2000.0)
+
+  // There are six dials and five shapes on the way back.
+  for _ in 0..12 {
+    tab.press("shift+tab")
+    expect is_focus_in_view(tab)
+  }
+
+  expect tab.is_focused("Draw another")
+}
