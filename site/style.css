@@ -96,4 +96,7 @@ body { background: none; }
   .bench .bed { border-radius: 12px; }
   .bench .toolbar { padding-inline: 0; }
   .specimen { position: sticky; top: 0; z-index: 5; }
+
+  /* The picture is four fifths as tall as it's wide, and the focus has to stop below it. */
+  :root:has(.specimen) { scroll-padding-top: 80vw; }
 }
