@@ -132,3 +132,14 @@ test "nothing that's clicked or typed at random makes the page panic" {
   draw(tab, "up right down enter")
   tab.run_random_steps(60)
 }
+
+test "a new printer isn't held up by the old one's test" {
+  tab = open_job(:shed, Faults { slack_along: 2 })
+  tab.set_reduced_motion(false)
+  tab.click("Hairpin")
+  tab.click("Print test for 8")
+  expect tab.texts(css(".advice")) == ["Printing…"]
+  tab.click("New printer")
+  tab.click("Start again")
+  expect tab.has_text(css(".advice"), "Start with a test.") and tab.is_enabled("Print the cottage")
+}
