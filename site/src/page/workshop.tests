@@ -143,3 +143,23 @@ test "a new printer isn't held up by the old one's test" {
   tab.click("Start again")
   expect tab.has_text(css(".advice"), "Start with a test.") and tab.is_enabled("Print the cottage")
 }
+
+test "the page says that it's printing only while it has a test to print" {
+  set_time_limit(120s)
+  tab = open_job(:shed, Faults { slack_along: 2 })
+  tab.set_reduced_motion(false)
+  tab.set_frame_rate(4)
+  sender = if each(false, true) { open_tab("/?job=shed") } else { tab }
+  always(
+    () => tab.texts(css(".advice")) != ["Printing…"] or tab.is_visible("Test 1"),
+    () => {
+      for _ in 0..2 {
+        tab.click("Hairpin")
+        tab.click("Print test for 8")
+        expect tab.texts(css(".advice")) == ["Printing…"]
+        sender.click("New printer")
+        sender.click("Start again")
+      }
+    },
+  )
+}
