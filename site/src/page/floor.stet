@@ -20,8 +20,11 @@ pub view Floor(visit: Visit, on.build: Visit) {
   live surveys = evidence.surveys(visit)
   live job = visit.job
 
+  // A new printer takes away a test that's still printing.
+  live is_printing = @printed < 1.0 and not @surveys.is_empty()
+
   // A test says nothing until it has finished printing.
-  live read_count = if @printed < 1.0 { max(@surveys.size - 1, 0) } else { @surveys.size }
+  live read_count = if @is_printing { @surveys.size - 1 } else { @surveys.size }
   live read: List<evidence.Survey> = @surveys[..@read_count]
   live known = evidence.weigh(@job, @read)
   live doubt = evidence.doubt(@job, @read, @known, visit.dials)
@@ -54,8 +57,8 @@ pub view Floor(visit: Visit, on.build: Visit) {
     />
     <aside>
       <Hopper visit={visit}/>
-      <Dials visit={visit} known={@known} doubt={@doubt} is_printing={@printed < 1.0}>
-        <button class.primary={@doubt is none} disabled={@printed < 1.0} on.click={ask_to_build()}>
+      <Dials visit={visit} known={@known} doubt={@doubt} is_printing={@is_printing}>
+        <button class.primary={@doubt is none} disabled={@is_printing} on.click={ask_to_build()}>
           <Icon name={icons.house}/>"Print the cottage"
         </button>
       </Dials>
