@@ -48,6 +48,7 @@ pub view Floor(visit: Visit, on.build: Visit) {
   }
 
   <div class="floor">
+    // allow(old-index): each job keeps its place in these lists.
     <Bench
       visit={visit}
       surveys={@surveys}
