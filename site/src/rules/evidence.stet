@@ -110,7 +110,9 @@ pub fn doubt(job: Job, done: [Survey], known: Evidence, dials: Faults) -> Doubt?
     none => true
     some(:untested) => done.is_empty()
     some(:unexplained(i)) => i < done.size and printer.print(dials, done[i].walls) != done[i].flaws
-    some(:unsettled(fault)) => job.suspects(fault) and not known.settled.has(fault)
+    some(:unsettled(fault)) => job.suspects(fault)
+      and not known.settled.has(fault)
+      and every survey in done { printer.print(dials, survey.walls) == survey.flaws }
     some(:miscounted) => not job.allows(dials)
   }
 
