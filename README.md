@@ -20,6 +20,28 @@ were wrong, so running out of concrete is never a dead end.
 
 It's written in Stet, whose pages are experimental. It has been tried only in Chromium.
 
+## Questions for the owner
+
+The brief doesn't settle these. Each says what the game does now, and then what it could do.
+
+- **Should a test be refused if its charge can't be saved?** With storage full, the game goes on and
+  warns that it couldn't save. A reload then refunds the test and keeps the faults, which makes the
+  test free. Refusing would close that, but nobody could play without storage.
+- **Is a save that loses a race acceptable?** Storage has no lock, so if two windows save within a
+  few milliseconds, one move may be lost, even at different jobs. A key for each job would leave only
+  races at the same job, but saved games would have to be converted.
+- **Should a path that hasn't been printed outlast a reload?** It's kept from screen to screen, but
+  isn't saved. It could be saved for each window.
+- **Should the keys choose where a path starts?** On an empty bed they start 3 squares from the west
+  edge and 2 from the south, so a first wall of "south 5" takes a pointer. Par can still be met on
+  every job. Shift and an arrow could move the start.
+- **May a new printer have the same faults as the last?** At the shed it does 1 time in 12, though
+  the page says "new faults". Ruling that out would give the player a free clue.
+- **Does a saved game need protecting?** Anyone who looks in storage can read the faults, or write in
+  a path that's off the bed, or 99 stars. If it isn't JSON at all, the whole game starts afresh
+  without a word, and the old text is kept as `crooked-house.unread`. The page could check more, and
+  say when it has left something out.
+
 ## The faults
 
 Sizes are in motor steps, and a square of the bed is 12 steps. Slack and slip are separate faults for
@@ -44,8 +66,9 @@ These are proved, in site/src/rules, with a note wherever a proof stops:
   earlier test or cottage. Only a new printer does, and that starts its job afresh.
 - **One job can't spoil another.** Starting, testing, dialing or building at one job leaves every
   other job's faults, tests, charges, dials and stars as they were.
-- **A move that can't be taken back is made only on the job that you saw.** If another window has
-  changed that job since, a test, a cottage or a new printer is refused, and nothing changes.
+- **A move that can't be taken back is made only on the job as you saw it.** If another window has
+  saved a change to that job since, a test, a cottage or a new printer is refused, and nothing
+  changes.
 - **Each fault does to a wall what the table above says,** and faults on one wall add up.
 - **The same path from a reset prints the same way,** whatever has happened in between.
 - **Tests are charged by their length before printing.** The concrete that's left is always the
@@ -81,17 +104,15 @@ in site/src/page/game.stet write to storage.
 These are only tested:
 
 - That par can be met on every job, whichever printer it has. Par isn't claimed to be the least.
-- That the page calls those rules with the right job and values, and that its text gives away nothing
-  about a fault that no test has paid for.
+- That the page calls those rules with the right job and values, such as the job as you saw it, and
+  that its text gives away nothing about a fault that no test has paid for.
+- That damage to one job in a saved game loses nothing else.
 - All else that the page shows and does: the pictures, the table, drawing by mouse, touch and keys,
   reloading, two windows at once, storage that's full or damaged, and a phone's screen.
 
 These are checked as it runs: a saved job is read only if its faults are allowed and its charges add
 up. Otherwise that job gets a new printer, and the stars and the other jobs are kept. Most indexes
 and sums outside the rules, and a few inside, are guarded and not proved.
-
-The game is kept in the browser's storage, so anyone who looks there can read the faults. That
-storage has no lock, so if two windows save within a few milliseconds, one move may be lost.
 
 ## The code
 
