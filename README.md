@@ -1,7 +1,8 @@
 # The Crooked House Printer
 
 A giant nozzle prints houses layer by layer, and lately they look seasick. This is a puzzle in a web
-page: six cottages, each with a printer whose faults are drawn afresh every time you take the job.
+page: six cottages and nine call-outs, each with a printer whose faults are drawn afresh every time
+you take the job.
 
 1. **Test.** Draw a path on the bed, by dragging, clicking or the arrow keys, or pick a built-in
    shape. Print it, and each wall is measured against your plan.
@@ -20,27 +21,36 @@ were wrong, so running out of concrete is never a dead end.
 
 It's written in Stet, whose pages are experimental. It has been tried only in Chromium.
 
-## Questions for the owner
+## Call-outs
 
-The brief doesn't settle these. Each says what the game does now, and then what it could do.
+On an empty bed, one spiral tells every printer apart. The nine call-outs are jobs where the ground
+decides what you can draw. They're all open from the start, and the manor leads on to the first.
 
-- **Should a test be refused if its charge can't be saved?** With storage full, the game goes on and
-  warns that it couldn't save. A reload then refunds the test and keeps the faults, which makes the
-  test free. Refusing would close that, but nobody could play without storage.
-- **Is a save that loses a race acceptable?** Storage has no lock, so if two windows save within a
-  few milliseconds, one move may be lost, even at different jobs. A key for each job would leave only
-  races at the same job, but saved games would have to be converted.
-- **Should a path that hasn't been printed outlast a reload?** It's kept from screen to screen, but
-  isn't saved. It could be saved for each window.
-- **Should the keys choose where a path starts?** On an empty bed they start 3 squares from the west
-  edge and 2 from the south, so a first wall of "south 5" takes a pointer. Par can still be met on
-  every job. Shift and an arrow could move the start.
-- **May a new printer have the same faults as the last?** At the shed it does 1 time in 12, though
-  the page says "new faults". Ruling that out would give the player a free clue.
-- **Does a saved game need protecting?** Anyone who looks in storage can read the faults, or write in
-  a path that's off the bed, or 99 stars. If it isn't JSON at all, the whole game starts afresh
-  without a word, and the old text is kept as `crooked-house.unread`. The page could check more, and
-  say when it has left something out.
+- **Each has a fixed site,** with a stake on one peg, and trees, wells, rocks or haystacks on others.
+- **Every test starts at the stake,** and its plan can't touch an obstacle's peg. A path stops at the
+  peg before, and the page says what's in the way. Crooked concrete prints and measures just as on an
+  empty bed, and the cottage is built on clear ground.
+- **A built-in shape comes after a lead-in** from the stake, which may be empty. The lead-in is
+  printed, measured and charged like any other wall. Built-in shapes alone never earn the par star.
+- **Par is the length of the shortest single path** from the stake that tells all the call-out's
+  printers apart. The star is earned as at any job, by one test or several. Once this printer's
+  cottage stands straight, you can look at one such path for nothing.
+- **A saved call-out is damaged** if one of its tests starts away from the stake or touches an
+  obstacle. It gets a new printer, and keeps its stars.
+
+## Limits
+
+- With storage full, the game goes on and warns that it couldn't save. A reload then refunds a test
+  and keeps the faults.
+- If two windows save within a few milliseconds, one move may be lost, even at different jobs.
+- A path that hasn't been printed is kept from screen to screen, but not after a reload.
+- The keys can't choose where a path starts. At the six jobs it's 3 squares from the west edge and 2
+  from the south, from where par can be met.
+- A new printer's faults are drawn afresh, so they may be the last one's. At the shed that's 1 time
+  in 12.
+- A saved game isn't protected. Anyone can read its faults, or write in a path that's off the bed, or
+  99 stars. If it isn't JSON, the game starts afresh without a word, and keeps the old text as
+  `crooked-house.unread`.
 
 ## The faults
 
