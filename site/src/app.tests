@@ -52,6 +52,7 @@ test "once every job is done, the printer on the first screen runs true" {
   tab.store(:local, "crooked-house", "\{\"best\": {best}}")
   expect tab.is_visible("6 of 6 cottages stand straight")
   expect tab.is_visible(role(:img, "A giant nozzle prints a straight cottage"))
+  expect tab.has_text(css(".pitch"), "Every job’s faults are drawn afresh each time.")
   expect tab.count(css(".job .earned")) == 11
 }
 

@@ -48,7 +48,7 @@ fn prepare(tab: BrowserTab, move: Move) -> Text {
     :print_cottage => ("Test 1", "Print the cottage")
     :print_anyway => ("Print the cottage", "Print anyway")
     :start_again => ("New printer", "Start again")
-    :play_again => ("Print the cottage", "Play again, with new faults")
+    :play_again => ("Print the cottage", "Play again, with faults drawn afresh")
   }
 
   tab.click(first)

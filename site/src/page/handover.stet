@@ -81,7 +81,7 @@ view Passed(visit: Visit, on.again) {
   } else {
     <a class="button primary" href="/">"See the whole lane"</a>
   }
-  <button on.click={on.again()}>"Play again, with new faults"</button>
+  <button on.click={on.again()}>"Play again, with faults drawn afresh"</button>
 }
 
 view Failed(visit: Visit, built: Cottage, on.back) {

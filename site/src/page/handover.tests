@@ -74,7 +74,7 @@ test "a finished job stays finished until it's played again, and keeps its stars
   tab = diagnosed_lodge()
   tab.click("Print the cottage")
   tab.reload()
-  tab.click("Play again, with new faults")
+  tab.click("Play again, with faults drawn afresh")
   expect tab.is_visible("24 of 24 left") and tab.texts(css(".size")) == ["0", "0"]
   tab.click("The lane")
   expect tab.count(role(:img, "3 of 3 stars")) == 1

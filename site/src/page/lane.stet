@@ -67,7 +67,9 @@ view Hero() {
         <a class="button primary" href="/?job={job.name}">"Go to {job.title}"</a>
       } else {
         <p>
-          <strong>"The whole lane stands straight. Every job has new faults each time."</strong>
+          <strong>
+            "The whole lane stands straight. Every job’s faults are drawn afresh each time."
+          </strong>
         </p>
       }
     </div>

@@ -39,7 +39,8 @@ pub view Workshop(job: Job) {
     seen = copy @visit
     is_sure = await dialog.confirm(
       "Send for a new printer?",
-      detail: "It comes with new faults and fresh concrete. This one’s tests are thrown away.",
+      detail: "Its faults are drawn afresh, and it comes with all its concrete. "
+        + "This one’s tests are thrown away.",
       accept: "Start again",
       decline: "Keep this one",
     )

@@ -18,6 +18,7 @@ test "a new printer asks first, and then clears the tests and the dials" {
   draw(tab, "up right down enter")
   tab.type("North–south slack", "2")
   tab.click("New printer")
+  expect tab.has_text(role(:dialog), "Its faults are drawn afresh")
   tab.click("Keep this one")
   expect tab.is_visible("27 of 30 left")
 
