@@ -95,6 +95,19 @@ test "each tab paints its own test, with the forecast over it" {
   expect middle_color(tab) == (21, 57, 91)
 }
 
+test "with the dials at 0, both the plan and the orange line can be seen" {
+  tab = open_barn()
+  tab.click("Long wall")
+  tab.click("Print test for 8")
+  box = tab.bounding_box(css(".bed"))
+  along = List.filled_by(8, i => {
+    color = tab.color_at(css(".bed"), box.width * 0.52 + 2.0 * F64(i), box.height * 0.5)
+    (color.r, color.g, color.b)
+  })
+
+  expect along.has((159, 222, 255)) and along.has((242, 102, 31))
+}
+
 test "the concrete is painted on the canvas, and again after the window changes size" {
   tab = open_barn()
   expect middle_color(tab) != (216, 208, 190)

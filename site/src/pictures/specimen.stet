@@ -8,7 +8,7 @@ import ../rules/route { Peg }
 import ../rules/walls { Wall, steps_per_square }
 
 pub const concrete = "#d8d0be"
-pub const plan_color = "#379fe6"
+pub const plan_color = "#9fdeff"
 pub const forecast_color = "#f2661f"
 
 // The camera moves in from the whole bed during this share of the printing.
@@ -26,20 +26,25 @@ pub fn draw(size: Dot, start: Peg, survey: Survey, dials: Faults?, done: F64) ->
 
   var sketch = bed.grid(frame)
   pour(edit sketch, trail, frame.cell * 0.1 + 9.0)
-  sketch.line(planned.map(place => frame.dot(place)), plan_color, 2.5, dash: 6.0)
+
+  // The plan is pale enough to show on orange, so it needs a dark edge to show on concrete.
+  plan = planned.map(place => frame.dot(place))
+  sketch.line(plan, "#1c6cab", 4.5, dash: 7.0)
+  forecast = if done < 1.0 { none } else { dials.map(guess => printer.print(guess, survey.walls)) }
+  if forecast is some(flaws) {
+    expected = places(start, survey.walls, flaws).map(place => frame.dot(place))
+    sketch.disc(trail[trail.size - 1], 8.0, "#857c6a")
+    sketch.line(expected, forecast_color, 5.5)
+    sketch.disc(expected[expected.size - 1], 5.5, forecast_color)
+  }
+
+  // With the dials at 0 the forecast lies along the plan, so the plan is thinner and goes on top.
+  sketch.line(plan, plan_color, 2.2, dash: 7.0)
   sketch.disc(trail[0], 7.0, plan_color)
   sketch.disc(trail[0], 4.0, bed.paper)
   if done < 1.0 {
     nozzle(edit sketch, trail[trail.size - 1], frame.cell)
     return sketch
-  }
-
-  forecast = dials.map(guess => printer.print(guess, survey.walls))
-  if forecast is some(flaws) {
-    expected = places(start, survey.walls, flaws).map(place => frame.dot(place))
-    sketch.disc(trail[trail.size - 1], 8.0, "#857c6a")
-    sketch.line(expected, forecast_color, 3.5)
-    sketch.disc(expected[expected.size - 1], 5.5, forecast_color)
   }
 
   for i, words in captions(frame, trail, survey) {

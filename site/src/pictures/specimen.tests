@@ -42,6 +42,14 @@ test "the forecast follows the dials, and ticks the walls that it explains" {
   expect labels(picture) == ["N ↑", "A: exact ✓", "B: 2 west ✓", "C: 5 short"]
 }
 
+test "with the dials at 0, the dashed plan is painted over a wider orange line" {
+  picture = hook_picture(1.0)
+  [.., :line(under, forecast, wide, _), :line(over, plan, thin, dash)] =
+    picture.marks.filter(mark => mark is :line(_, _, _, _)) else panic("there are no lines")
+  expect under == over and (forecast, plan) == (forecast_color, plan_color)
+  expect wide >= thin + 3.0 and dash > 0.0
+}
+
 test "a test that's still printing has part of its concrete, and no readings" {
   picture = hook_picture(0.2)
   expect steps_of(picture, concrete) == [(0, 0), (18, 0)]
