@@ -1,7 +1,7 @@
 // Paints a sketch on a canvas.
 import browser
 import math { tau }
-import ../pictures/sketch { Mark, Sketch, tag_width }
+import ../pictures/sketch { Mark, Sketch, line_spacing, tag_size }
 
 // The canvas has this many pixels for each of the sketch's units, to be sharp on a dense screen.
 const sharpness = 2.0
@@ -59,11 +59,19 @@ fn paint_mark(pen: CanvasRenderingContext2D, mark: Mark) {
     }
     :tag(text, center, height, color, background) => {
       pen.font = "700 {height}px system-ui, sans-serif"
-      width = tag_width(text, height)
-      pen.round_rect(center.x - width / 2.0, center.y - height * 0.75, width, height * 1.5, 5)
+      size = tag_size(text, height)
+      corner = center - size / 2.0
+      pen.round_rect(corner.x, corner.y, size.x, size.y, 5)
       fill(pen, background)
       pen.fill_style = color
-      pen.fill_text(text, center.x, center.y + height * 0.06, width - 6.0)
+      for i, line in text.lines() {
+        pen.fill_text(
+          line,
+          center.x,
+          corner.y + height * (0.81 + F64(i) * line_spacing),
+          size.x - 6.0,
+        )
+      }
     }
   }
 }

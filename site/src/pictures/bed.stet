@@ -1,5 +1,6 @@
 // The printer's test bed from above, drawn like a blueprint.
-import ./sketch { Dot, Sketch }
+import ./area { Area }
+import ./sketch { Dot, Sketch, tag_size }
 import ../rules/route { Peg, Route, bed_depth, bed_width }
 
 pub const paper = "#15395b"
@@ -56,8 +57,13 @@ pub fn grid(frame: Frame) -> Sketch {
     }
   }
 
-  sketch.tag("N ↑", Dot(frame.size.x - 26.0, 16.0), 12.0, "#9dbbd6", paper)
+  sketch.tag("N ↑", compass(frame.size).center, 12.0, "#9dbbd6", paper)
   sketch
+}
+
+// Where a picture of this size says which way is north.
+pub fn compass(size: Dot) -> Area {
+  Area { center: Dot(size.x - 26.0, 16.0), size: tag_size("N ↑", 12.0) }
 }
 
 // The route that's being drawn. `preview` is what a click would make of it, and the part that costs

@@ -43,8 +43,18 @@ pub fn Sketch.tag(edit self, text: Str, center: Dot, size: F64, color: Str, back
   @marks.push(:tag(text, center, size, color, background))
 }
 
-// This is a guess that errs on the wide side, since a sketch has no fonts to measure.
-pub fn tag_width(text: Str, size: F64) -> F64 { (F64(text.char_count()) * 0.58 + 1.0) * size }
+// A tag's lines are this many times the size of its text apart.
+pub const line_spacing = 1.15
+
+// The width is a guess that errs on the wide side, since a sketch has no fonts to measure.
+pub fn tag_size(text: Str, size: F64) -> Dot {
+  var longest = 0, breaks = -1
+  for line in text.split('\n') {
+    (longest, breaks) = (max(longest, line.char_count()), breaks + 1)
+  }
+
+  Dot(F64(longest) * 0.58 + 1.0, 1.5 + F64(breaks) * line_spacing) * size
+}
 
 // The beginning of a line through `dots`, where a `share` of 1 is all of it.
 pub fn first_part(dots: [Dot], share: F64) -> List<Dot> {

@@ -1,6 +1,7 @@
 // A close-up of a printed test: the plan, the concrete and what the tape measure says.
 import ./bed { Frame }
-import ./sketch { Dot, Sketch, first_part, tag_width }
+import ./labels { Ground }
+import ./sketch { Dot, Sketch, first_part }
 import ../rules/evidence { Survey }
 import ../rules/faults { Faults }
 import ../rules/printer { Flaw }
@@ -14,8 +15,6 @@ pub const forecast_color = "#f2661f"
 // The camera moves in from the whole bed during this share of the printing.
 const share_for_zoom = 0.15
 
-const label_size = 14.0
-
 // `done` is how much of the test has been printed, from 0 to 1. The orange line is the
 // forecast: where the concrete would be if the dials were right.
 pub fn draw(size: Dot, start: Peg, survey: Survey, dials: Faults?, done: F64) -> Sketch {
@@ -25,7 +24,8 @@ pub fn draw(size: Dot, start: Peg, survey: Survey, dials: Faults?, done: F64) ->
   trail = first_part(laid.map(place => frame.dot(place)), done)
 
   var sketch = bed.grid(frame)
-  pour(edit sketch, trail, frame.cell * 0.1 + 9.0)
+  width = frame.cell * 0.1 + 9.0
+  pour(edit sketch, trail, width)
 
   // The plan is pale enough to show on orange, so it needs a dark edge to show on concrete.
   plan = planned.map(place => frame.dot(place))
@@ -47,11 +47,10 @@ pub fn draw(size: Dot, start: Peg, survey: Survey, dials: Faults?, done: F64) ->
     return sketch
   }
 
-  for i, words in captions(frame, trail, survey) {
-    is_explained = forecast?.get(i) == survey.flaws[i]
-    label = label_for(frame, trail, survey, i, if is_explained { ticked(words) } else { words })
-    background = if is_explained { "#b4ecc0" } else { "#ffe3a1" }
-    sketch.tag(label.text, label.center, label_size, "#22303c", background)
+  ground = Ground { size, corners: trail, width, plan, compass: bed.compass(size) }
+  letters = List.filled_by(survey.walls.size, i => letter(i))
+  for i, label in labels.place(ground, letters, captions(frame, survey)) {
+    label.draw(edit sketch, forecast?.get(i) == survey.flaws[i])
   }
 
   sketch
@@ -100,49 +99,12 @@ fn nozzle(edit sketch: Sketch, tip: Dot, cell: F64) {
   sketch.disc(tip, cell * 0.06, "#343e4c")
 }
 
-data Label { text: Text, center: Dot }
-
-fn Label.overlaps(self, other: Label) -> Bool {
-  widths = tag_width(@text, label_size) + tag_width(other.text, label_size)
-  (@center.x - other.center.x).abs() < widths / 2.0
-    and (@center.y - other.center.y).abs() < label_size * 1.5
-}
-
-fn ticked(words: Str) -> Text { "{words} ✓" }
-
-// What each wall's label says. A wall that has no room for its reading gets just its letter, and
-// the table has the rest. There's always room for a tick, so a reading stays as the dials turn.
-fn captions(frame: Frame, corners: [Dot], survey: Survey) -> List<Text> {
-  var said = List.filled_by(survey.walls.size, i => letter(i))
-  var taken = List.filled_by(said.size, i => label_for(frame, corners, survey, i, ticked(said[i])))
-  for i, wall in survey.walls {
-    if survey.walls.size > 6 and F64(wall.squares) * frame.cell < 110.0 { continue }
-    words = "{letter(i)}: {reading(survey.flaws[i])}"
-    label = label_for(frame, corners, survey, i, ticked(words))
-    if (taken[..i] + taken[i + 1..]).any(other => label.overlaps(other)) { continue }
-    (said[i], taken[i]) = (words, label)
-  }
-
-  said
-}
-
-// A label goes beside its wall, on the side that's away from the middle of the picture.
-fn label_for(frame: Frame, corners: [Dot], survey: Survey, i: Size, text: Str) -> Label {
-  (middle, width) = ((corners[i] + corners[i + 1]) / 2.0, tag_width(text, label_size))
-  (outward, gap) = (middle - frame.size / 2.0, frame.cell * 0.08 + 14.0)
-  offset = match survey.walls[i].heading.axis {
-    :across => Dot(0.0, side(outward.y) * (gap + 11.0))
-    :along => Dot(side(outward.x) * (gap + width / 2.0), 0.0)
-  }
-
-  // A label stays inside the picture, even if that puts it over its wall.
-  half = width / 2.0 + 2.0
-  center = Dot((middle.x + offset.x).clamp(half, frame.size.x - half), middle.y + offset.y)
-  Label { text, center }
-}
-
-fn side(distance: F64) -> F64 {
-  if distance < -1.0 { -1.0 } else { 1.0 }
+// Each wall's letter and reading. The short walls of a long path have none, or they'd crowd it.
+fn captions(frame: Frame, survey: Survey) -> List<Text?> {
+  List.filled_by(survey.walls.size, i => {
+    if survey.walls.size > 6 and F64(survey.walls[i].squares) * frame.cell < 110.0 { return none }
+    "{letter(i)}: {reading(survey.flaws[i])}"
+  })
 }
 
 // Walls are lettered from A to Z, and then from A2.

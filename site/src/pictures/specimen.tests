@@ -1,4 +1,4 @@
-import ./sketch { Mark }
+import ./sketch { Mark, tag_size }
 import ../rules/route { Route }
 import ../rules/shapes { Shape }
 
@@ -74,7 +74,7 @@ const phone = Dot(400.0, 320.0)
 // The labels with a reading that overlap another label, as they're painted.
 fn clashes(picture: Sketch) -> List<Text> {
   boxes = picture.marks.filter_map(mark => match mark {
-    :tag(text, center, height, _, _) => (text, center, Dot(tag_width(text, height), height * 1.5))
+    :tag(text, center, height, _, _) => (text, center, tag_size(text, height))
     else => none
   })
 
@@ -113,4 +113,76 @@ test "each wall of a built-in shape has its whole reading" (shape: Shape, faults
   survey = Survey { walls: shape.walls(), flaws: printer.print(faults, shape.walls()) }
   picture = draw(each(size, phone), Route.centered(survey.walls).start, survey, faults, 1.0)
   expect labels(picture).count(text => text.has(':')) == survey.walls.size
+}
+
+// A label as it's painted, and the tip of the tail that's painted just before it.
+data Painted { text: Text, center: Dot, size: Dot, tip: Dot }
+
+fn painted(picture: Sketch) -> List<Painted> {
+  List.filled_by(picture.marks.size - 1, i => i).filter_map(i => {
+    :shape(tail, _) = picture.marks[i] else return none
+    :tag(text, center, height, _, _) = picture.marks[i + 1] else return none
+    Painted { text, center, size: tag_size(text, height), tip: tail[0] }
+  })
+}
+
+// How far a rectangle is from each wall's center line, found by walking along it in small steps.
+fn distances(picture: Sketch, center: Dot, span: Dot) -> List<F64> {
+  corners = line_in(picture, concrete)
+  List.filled_by(corners.size - 1, wall => {
+    var least = 9999.0
+    for step in 0..=100 {
+      at = corners[wall] + (corners[wall + 1] - corners[wall]) * (F64(step) / 100.0) - center
+      gap = Dot(max(at.x.abs() - span.x / 2.0, 0.0), max(at.y.abs() - span.y / 2.0, 0.0))
+      least = min(least, gap.length())
+    }
+
+    least
+  })
+}
+
+// Whether a label is whole in the picture and off all concrete, is no nearer to another wall than
+// to its own, and has a tail that touches its own.
+fn is_plain(picture: Sketch, wall: Size) -> Bool {
+  label = painted(picture)[wall]
+  some(:line(_, _, width, _)) = picture.marks.first_where(mark => mark is :line(_, "#a59c89", _, _))
+    else panic("there's no concrete")
+  away = distances(picture, label.center, label.size)
+  (low, high) = (label.center - label.size / 2.0, label.center + label.size / 2.0)
+  label.text.starts_with(letter(wall))
+    and low.x >= 0.0
+    and low.y >= 0.0
+    and high.x <= picture.size.x
+    and high.y <= picture.size.y
+    and away.all(distance => distance > width / 2.0 and distance > away[wall] - 0.5)
+    and distances(picture, label.tip, Dot {})[wall] < width / 2.0 + 0.5
+}
+
+test "on the worst spiral, every reading is off the concrete, and D's is on the far side from B" {
+  spiral = [Wall(:east, 5), Wall(:north, 5), Wall(:west, 1), Wall(:south, 1)]
+  faults = Faults { slack_across: 6, slack_along: 6, skew: 2, slip_across: 3, gearing: -2 }
+  survey = Survey { walls: spiral, flaws: printer.print(faults, spiral) }
+  picture = draw(each(size, phone), Peg { x: 3, y: 2 }, survey, each(Faults {}, faults), 1.0)
+  expect painted(picture).all(label => label.text.has(':'))
+  for wall in 0..4 { expect is_plain(picture, wall) }
+
+  last = painted(picture)[3]
+  expect last.text.replace("\n", " ").starts_with("D: 8 short, 2 west")
+  expect last.center.x + last.size.x / 2.0 < line_in(picture, concrete)[4].x
+}
+
+test "no reading covers concrete or sits by the wrong wall" (
+  faults: Faults,
+  dials: Faults,
+  pegs: List<(u8, u8)>,
+) {
+  var route = Route(Peg { x: 6, y: 4 })
+  route.step(:east)
+  for (x, y) in pegs { route.reach(Peg { x: x % 13, y: y % 9 }) }
+  survey = Survey { walls: route.walls(), flaws: printer.print(faults, route.walls()) }
+  picture = draw(each(size, phone), route.start, survey, dials, 1.0)
+  expect painted(picture).size == survey.walls.size
+  for wall, label in painted(picture) {
+    if label.text.has(':') { expect is_plain(picture, wall) }
+  }
 }
