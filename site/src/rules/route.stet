@@ -91,6 +91,15 @@ pub fn Route.pegs(self) -> List<Peg> {
 
 pub fn Route.end(self) -> Peg { @pegs().last() else @start }
 
+// Whether the route touches none of these pegs.
+pub fn Route.avoids(self, obstacles: [Peg]) -> Bool {
+  claim result == every i in 0..=@moves.size {
+    every peg in obstacles { peg.x != @x_after(i) or peg.y != @y_after(i) }
+  }
+
+  @pegs().all(peg => not obstacles.has(peg))
+}
+
 // Moves in the same heading join into one wall, since the motor doesn't stop between them.
 pub fn Route.walls(self) -> List<Wall> {
   // The printer lays just as many squares as the route is charged for.
@@ -158,8 +167,14 @@ fn Route.joins(self, one: Peg, other: Peg) -> Bool {
 }
 
 // Steps toward `target` for as long as the way is clear, round one corner if it has to. It takes
-// the longer leg first, unless that one would rub out the wall that it has just drawn.
-pub fn Route.reach(edit self, target: Peg) {
+// the longer leg first, unless that one would rub out the wall that it has just drawn. If it
+// stops at the peg before one of the `obstacles`, it returns that obstacle.
+pub fn Route.reach(edit self, target: Peg, obstacles: [Peg] = []) -> ignorable Peg? {
+  claim if (old self).avoids(obstacles) { @avoids(obstacles) }
+  claim if result is some(peg) {
+    obstacles.has(peg) and any heading: Heading { peg == @end().moved(heading) }
+  }
+
   (dx, dy) = (target.x - @end().x, target.y - @end().y)
   across = (if dx > 0 { Heading.east } else { Heading.west }, dx.abs())
   along = (if dy > 0 { Heading.north } else { Heading.south }, dy.abs())
@@ -168,7 +183,11 @@ pub fn Route.reach(edit self, target: Peg) {
 
   for (heading, squares) in legs {
     for _ in 0..squares {
-      if not @step(heading) { return }
+      next = @end().moved(heading)
+      if obstacles.has(next) { return next }
+      if not @step(heading) { return none }
     }
   }
+
+  none
 }
