@@ -1,7 +1,10 @@
 // The printer's test bed from above, drawn like a blueprint.
+import math { tau }
 import ./area { Area }
 import ./sketch { Dot, Sketch, tag_size }
+import ./things
 import ../rules/route { Peg, Route, bed_depth, bed_width }
+import ../rules/sites { Site }
 
 pub const paper = "#15395b"
 pub const chalk = "#8fd8ff"
@@ -44,7 +47,16 @@ pub fn Frame.nearest_peg(self, dot: Dot) -> Peg {
   }
 }
 
-pub fn grid(frame: Frame) -> Sketch {
+// How far a thing on a site reaches from its peg. It stops growing in a close-up.
+fn Frame.thing_radius(self) -> F64 { min(@cell * 0.42, 26.0) }
+
+pub fn Frame.obstacle_areas(self, site: Site) -> List<Area> {
+  size = Dot(2.0, 2.0) * @thing_radius()
+  @peg_dots(site.obstacles.keys()).map(center => Area { center, size })
+}
+
+// The bed, with all that stands on it at a call-out.
+pub fn grid(frame: Frame, site: Site?) -> Sketch {
   var sketch = Sketch(frame.size, paper)
   for x in 0..=bed_width {
     sketch.line(frame.peg_dots([Peg { x, y: 0 }, Peg { x, y: bed_depth }]), "#27517a", 1.0)
@@ -57,6 +69,14 @@ pub fn grid(frame: Frame) -> Sketch {
     }
   }
 
+  if site is some(ground) {
+    for peg, thing in ground.obstacles {
+      things.draw(edit sketch, thing, frame.dot(place_of(peg)), frame.thing_radius())
+    }
+
+    things.stake(edit sketch, frame.dot(place_of(ground.stake)), frame.thing_radius())
+  }
+
   sketch.tag("N ↑", compass(frame.size).center, 12.0, "#9dbbd6", paper)
   sketch
 }
@@ -67,17 +87,29 @@ pub fn compass(size: Dot) -> Area {
 }
 
 // The route that's being drawn. `preview` is what a click would make of it, and the part that costs
-// more than `concrete` is red.
-pub fn draft(frame: Frame, drawn: Route?, preview: Route?, concrete: Int) -> Sketch {
-  var sketch = grid(frame)
+// more than `concrete` is red. So is a ring round the `obstacle` that has just stopped it.
+pub fn draft(
+  frame: Frame,
+  drawn: Route?,
+  preview: Route?,
+  concrete: Int,
+  site: Site? = none,
+  obstacle: Peg? = none,
+) -> Sketch {
+  var sketch = grid(frame, site)
+  if obstacle is some(peg) {
+    ring(edit sketch, frame.dot(place_of(peg)), frame.cell * 0.56)
+  }
+
   if preview is some(next) {
     sketch.line(frame.peg_dots(next.pegs()), "#4d86b3", 4.0, dash: 7.0)
     sketch.disc(frame.dot(place_of(next.end())), 7.0, "#4d86b3")
   }
 
   route = drawn else {
+    // On a site, the hint would hide what's there.
     hint = "Drag from peg to peg to draw a test"
-    if preview is none {
+    if preview is none and site is none {
       sketch.tag(hint, frame.size / 2.0, 16.0, "#dcecf8", "#0e2a45")
     }
 
@@ -95,6 +127,11 @@ pub fn draft(frame: Frame, drawn: Route?, preview: Route?, concrete: Int) -> Ske
 
   sketch.disc(dots[dots.size - 1], 7.0, "#fab82a")
   sketch
+}
+
+fn ring(edit sketch: Sketch, center: Dot, radius: F64) {
+  turns = List.filled_by(25, i => tau * F64(i) / 24.0)
+  sketch.line(turns.map(turn => center + Dot(turn.cos(), turn.sin()) * radius), warning, 3.0)
 }
 
 fn arrowhead(edit sketch: Sketch, from: Dot, to: Dot, color: Str) {

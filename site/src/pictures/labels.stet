@@ -5,8 +5,16 @@ import ./sketch { Dot, Sketch, tag_size }
 const text_size = 14.0
 
 // What the labels have to fit round. Wall i runs from `corners[i]` to the next corner, and its
-// concrete is `width` wide. Labels keep off the `compass`, and if they can, off the `plan`.
-pub data Ground { size: Dot, corners: List<Dot>, width: F64, plan: List<Dot>, compass: Area }
+// concrete is `width` wide. Labels keep off the `compass`, and if they can, off the `plan`
+// and the `obstacles`.
+pub data Ground {
+  size: Dot,
+  corners: List<Dot>,
+  width: F64,
+  plan: List<Dot>,
+  obstacles: List<Area>,
+  compass: Area,
+}
 
 // The tail's `tip` is at the edge of the concrete, and the label is `gap` further in the direction
 // `out`. A `slide` of 1 or -1 moves it along the wall, until the tail is at one end of it.
@@ -104,7 +112,7 @@ fn clutter(ground: Ground, wall: Size, label: Label, others: [Label]) -> Int {
   (room, corners) = (label.room, ground.corners)
   if not room.is_inside(ground.size) or room.overlaps(ground.compass) { return 1000 * unclear }
 
-  var cost = 0
+  var cost = 4 * ground.obstacles.count(obstacle => room.overlaps(obstacle, margin: -4.0))
   own = room.distance(corners[wall], corners[wall + 1])
   for i in 0..corners.size - 1 {
     (from, to) = (corners[i], corners[i + 1])

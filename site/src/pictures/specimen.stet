@@ -6,6 +6,7 @@ import ../rules/evidence { Survey }
 import ../rules/faults { Faults }
 import ../rules/printer { Flaw }
 import ../rules/route { Peg }
+import ../rules/sites { Site }
 import ../rules/walls { Wall, steps_per_square }
 
 pub const concrete = "#d8d0be"
@@ -17,13 +18,20 @@ const share_for_zoom = 0.15
 
 // `done` is how much of the test has been printed, from 0 to 1. The orange line is the
 // forecast: where the concrete would be if the dials were right.
-pub fn draw(size: Dot, start: Peg, survey: Survey, dials: Faults?, done: F64) -> Sketch {
+pub fn draw(
+  size: Dot,
+  start: Peg,
+  survey: Survey,
+  dials: Faults?,
+  done: F64,
+  site: Site? = none,
+) -> Sketch {
   planned = places(start, survey.walls, List.filled(survey.walls.size, Flaw {}))
   laid = places(start, survey.walls, survey.flaws)
   frame = between(Frame.whole_bed(size), close_up(size, planned + laid), done / share_for_zoom)
   trail = first_part(laid.map(place => frame.dot(place)), done)
 
-  var sketch = bed.grid(frame)
+  var sketch = bed.grid(frame, site)
   width = frame.cell * 0.1 + 9.0
   pour(edit sketch, trail, width)
 
@@ -47,7 +55,8 @@ pub fn draw(size: Dot, start: Peg, survey: Survey, dials: Faults?, done: F64) ->
     return sketch
   }
 
-  ground = Ground { size, corners: trail, width, plan, compass: bed.compass(size) }
+  obstacles = site.map(it => frame.obstacle_areas(it)) else []
+  ground = Ground { size, corners: trail, width, plan, obstacles, compass: bed.compass(size) }
   letters = List.filled_by(survey.walls.size, i => letter(i))
   for i, label in labels.place(ground, letters, captions(frame, survey)) {
     label.draw(edit sketch, forecast?.get(i) == survey.flaws[i])

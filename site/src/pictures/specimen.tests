@@ -1,6 +1,7 @@
 import ./sketch { Mark, tag_size }
 import ../rules/route { Route }
 import ../rules/shapes { Shape }
+import ../rules/sites
 
 const size = Dot(760.0, 460.0)
 const hook: List<Wall> = [Wall(:east, 3), Wall(:north, 2), Wall(:west, 3)]
@@ -185,4 +186,20 @@ test "no reading covers concrete or sits by the wrong wall" (
   for wall, label in painted(picture) {
     if label.text.has(':') { expect is_plain(picture, wall) }
   }
+}
+
+test "a site's obstacles are drawn round a print, and under concrete that's laid as anywhere" {
+  walls = [Wall(:south, 2), Wall(:east, 8)]
+  survey = Survey { walls, flaws: printer.print(Faults { skew: 2, slip_across: 3 }, walls) }
+  picture = draw(phone, sites.orchard.stake, survey, none, 1.0, site: sites.orchard)
+  bare = draw(phone, sites.orchard.stake, survey, none, 1.0)
+  expect line_in(picture, concrete) == line_in(bare, concrete) and labels(picture) == labels(bare)
+
+  // The well is 4 squares east of the stake, which is half as far as the plan goes.
+  plan = line_in(picture, plan_color)
+  at = picture.marks.find_where(mark => mark is :oval(_, _, "#2b7fc0")) else panic("no well")
+  :oval(water, _, _) = picture.marks[at] else panic("no well")
+  expect (water.x - (plan[1].x + plan[2].x) / 2.0).abs() < 0.01
+    and (water.y - plan[0].y).abs() < 5.0
+  expect picture.marks[at..].any(mark => mark is :line(_, "#a59c89", _, _))
 }
