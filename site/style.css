@@ -40,6 +40,9 @@ body { background: none; }
 .drawable { cursor: crosshair; touch-action: none; }
 .drawable:focus-visible { outline: 3px solid #fab82a; outline-offset: -3px; }
 
+.site-note { margin: 0; padding: 0.6rem 1rem 0; }
+.site-note strong { color: var(--primary-text); }
+
 .toolbar { display: flex; flex-wrap: wrap; align-items: center; gap: 0.5rem; padding: 0.7rem 1rem; }
 .toolbar > p { flex: 1 1 9rem; margin: 0; }
 
@@ -94,7 +97,7 @@ body { background: none; }
   .floor > aside { margin-bottom: 1rem; }
   .bench, .bench [role=tabpanel] { display: contents; }
   .bench .bed { border-radius: 12px; }
-  .bench .toolbar { padding-inline: 0; }
+  .bench :is(.toolbar, .site-note) { padding-inline: 0; }
   .specimen { position: sticky; top: 0; z-index: 5; }
 
   /* The picture is four fifths as tall as it's wide, and the focus has to stop below it. */

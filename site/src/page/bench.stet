@@ -32,6 +32,7 @@ pub view Bench(
   var size = picture_size()
   var chosen: Tab = if visit.tests.is_empty() { :draft } else { :printed(visit.tests.size - 1) }
 
+  live site = visit.job.site()
   live all_tabs = List.filled_by(visit.tests.size, i => Tab.printed(i)) + [Tab.draft]
 
   // Another window may have sent for a new printer, which takes the tests away.
@@ -61,7 +62,7 @@ pub view Bench(
 
   fn load(shape: Shape) {
     var route = @draft
-    @history.change(edit route, it => it = Route.centered(shape.walls()))
+    @history.change(edit route, it => it = visit.job.lay(shape))
     (@draft, @chosen) = (route, :draft)
   }
 
@@ -92,6 +93,7 @@ pub view Bench(
             draft={edit @draft}
             history={edit @history}
             size={@size}
+            site={@site}
             concrete={visit.concrete}
             on.print={print_draft()}
           >
@@ -102,7 +104,14 @@ pub view Bench(
           done = if i == surveys.size - 1 { @printed } else { 1.0 }
           <Picture
             class="bed specimen"
-            sketch={specimen.draw(@size, visit.tests[i].start, surveys[i], visit.dials, done)}
+            sketch={specimen.draw(
+              @size,
+              visit.tests[i].start,
+              surveys[i],
+              visit.dials,
+              done,
+              site: @site,
+            )}
             role="img"
             aria-label="Test {i + 1}, as it was printed"
           />
@@ -126,7 +135,7 @@ pub view Bench(
         <button class="small" aria-label={shape.title} on.click={load(shape)}>
           <ShapeIcon shape={shape}/>
           {shape.title}
-          <span class="muted">"{walls.length(shape.walls())}"</span>
+          <span class="muted">"{walls.length(visit.job.plan(shape))}"</span>
         </button>
       }
     </div>

@@ -1,5 +1,5 @@
 import test_tabs { BrowserTab, css, open_tab, role, wait }
-import ./helpers { draw, open_job }
+import ./helpers { draw, open_job, readings }
 import ../rules/faults { Faults }
 
 with test_tabs
@@ -144,4 +144,21 @@ test "a draft and its Undo are kept, whichever screens are visited meanwhile" {
   expect tab.is_visible("north 1, east 1, south 1")
   tab.click("Undo")
   expect tab.is_visible("north 1, east 1")
+}
+
+test "a call-out's built-in shapes are drawn, measured and charged with their lead-ins" {
+  tab = open_job(:orchard, Faults { slack_across: 4, skew: 2 })
+  expect tab.texts(css(".kit button .muted")) == ["10", "12", "10"]
+  for (shape, path, cost) in [
+    ("Hairpin", "south 2, east 3, north 2, west 3", 10),
+    ("Long wall", "south 2, east 8", 10),
+    ("Set square", "west 2, south 2, east 4, north 4", 12),
+  ] {
+    tab.click(shape)
+    expect tab.texts(css(".route")) == [path]
+    tab.click("Print test for {cost}")
+  }
+
+  expect readings(tab)[..4] == ["exact", "4 west", "4 short", "8 east"]
+  expect concrete_left(tab) == "4 of 36 left"
 }

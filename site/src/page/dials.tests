@@ -1,5 +1,5 @@
-import test_tabs { BrowserTab, css, wait }
-import ./helpers { draw, open_job }
+import test_tabs { BrowserTab, css, role, wait }
+import ./helpers { draw, open_job, print_path, readings }
 import ../rules/faults { Faults }
 
 with test_tabs
@@ -108,4 +108,36 @@ fn free_clues(faults: Faults) -> List<Text> {
 
 test "the screen gives away nothing about a fault that no test has paid for" {
   expect free_clues(Faults { slack_across: 2 }) == free_clues(Faults { slack_along: 5 })
+}
+
+test "at a call-out, a path of par length that muddles two faults doesn't earn the star" {
+  tab = open_job(:orchard, Faults { slack_across: 2, slip_across: 1 })
+  print_path(tab, [("left", 2), ("down", 2), ("right", 5)])
+  expect readings(tab) == ["exact", "exact", "3 short"] and tab.is_visible("27 of 36 left")
+  expect measured(tab) == ["Skew"]
+
+  tab.type("East–west slack", "2")
+  tab.type("East–west slip", "1")
+  expect advice(tab)
+    == "The dials explain your tests, but 2 printers would lay the same walls. "
+      + "East–west slack is still open, and the hairpin shows it up."
+
+  tab.click("Print the cottage")
+  tab.click("Print anyway")
+  expect tab.is_visible("Straight as a die!") and tab.is_visible(role(:img, "2 of 3 stars"))
+}
+
+test "the advice and the button count a built-in shape's lead-in" {
+  tab = open_job(:orchard, Faults { slack_across: 4, skew: 2 })
+  for squares in [8, 8, 5] { print_path(tab, [("down", 2), ("right", squares)]) }
+  tab.type("East–west slack", "4")
+  tab.type("Skew", "2")
+  expect advice(tab)
+    == "The dials explain your tests, but 6 printers would lay the same walls. "
+      + "East–west slack is still open, and you can’t afford its built-in shape."
+
+  tab.click("Hairpin")
+  expect tab.is_disabled("Needs 10, and you have 9")
+  draw(tab, "enter")
+  expect tab.is_visible("9 of 36 left") and not tab.is_visible("Test 4")
 }

@@ -1,4 +1,4 @@
-import test_tabs { BrowserTab, css }
+import test_tabs { BrowserTab, css, role }
 import ./helpers { draw, open_job }
 import ../rules/faults { Faults }
 
@@ -68,4 +68,49 @@ test "the keys draw as far as the edge of the bed, and Clear can be undone" {
   expect drawn(tab) == "Nothing drawn"
   draw(tab, "backspace backspace")
   expect drawn(tab) == "east 1, south 2"
+}
+
+// The stake is at (4, 3), and there's a well at (8, 3).
+fn open_orchard() -> BrowserTab { open_job(:orchard, Faults { slack_across: 4, skew: 2 }) }
+
+// What a screen reader is told about obstacles.
+fn warnings(tab: BrowserTab) -> List<Text> {
+  tab.texts(role(:status)).filter(text => text.contains("in the way"))
+}
+
+test "at a call-out, keys and clicks lead from the stake, and stop before an obstacle" {
+  tab = open_orchard()
+  draw(tab, "right right right")
+  expect warnings(tab) == []
+  draw(tab, "right right")
+  expect drawn(tab) == "east 3" and warnings(tab) == ["Something is in the way: a well."]
+  expect tab.is_visible("Something is in the way: a well.") and tab.is_enabled("Print test for 3")
+
+  tab.click("Clear")
+  expect drawn(tab) == "Nothing drawn" and warnings(tab) == []
+  drag(tab, [(9, 3)])
+  expect drawn(tab) == "east 3" and warnings(tab) == ["Something is in the way: a well."]
+  expect tab.is_visible("36 of 36 left")
+}
+
+test "the warning goes once the path has changed, and a key that was stopped isn't a step to undo" {
+  (change, path) = each(("Undo", "west 1"), ("Long wall", "south 2, east 8"))
+  tab = open_orchard()
+  draw(tab, "left left left")
+  expect drawn(tab) == "west 2" and warnings(tab) == ["Something is in the way: a tree."]
+  tab.click(change)
+  expect drawn(tab) == path and warnings(tab) == []
+}
+
+test "a drag can be led round an obstacle, but a shaky click doesn't go round by itself" {
+  tab = open_orchard()
+  (left, top) = pixel(tab, 8, 1)
+  tab.point_at(css("#bed"), left, top)
+  tab.pointer_down()
+  tab.point_at(css("#bed"), left + 2.0, top)
+  expect drawn(tab) == "east 3" and warnings(tab).size == 1
+  point(tab, 7, 1)
+  point(tab, 9, 1)
+  tab.pointer_up()
+  expect drawn(tab) == "east 3, south 2, east 2" and warnings(tab) == []
 }

@@ -1,9 +1,11 @@
 import json
-import test_tabs { BrowserTab, css, open_tab, role }
+import test_tabs { BrowserTab, css, open_blank_tab, open_tab, role }
 import ./helpers { draw, open_job }
 import ../rules/faults { Faults }
+import ../rules/route { Peg }
 import ../rules/shapes { Shape }
 import ../rules/visit { Visit }
+import ../rules/walls { Wall }
 
 with test_tabs
 
@@ -90,4 +92,43 @@ test "a damaged job starts afresh, and the stars and the other jobs are kept" {
   expect tab.count(role(:img, "3 of 3 stars")) == 1
   tab.click(css("h3", text: "1. The Potting Shed"))
   expect tab.is_visible("Straight as a die!")
+}
+
+// The barn with one test, just as it was saved before there were call-outs.
+const old_barn = `["barn",{"job":"barn","faults":{"slack_across":3,"slack_along":0,"skew":0,`
+  + `"slip_across":2,"slip_along":0,"gearing":0},"concrete":22,"tests":[{"start":{"x":8,"y":3},`
+  + `"moves":["east","north"]}],"dials":{"slack_across":1,"slack_along":0,"skew":0,`
+  + `"slip_across":0,"slip_along":0,"gearing":0},"attempts":[]}]`
+
+fn open_saved(text: Str, address: Str) -> BrowserTab {
+  tab = open_blank_tab()
+  tab.store(:local, "crooked-house", text)
+  tab.visit(address)
+  tab
+}
+
+test "a saved call-out whose test breaks its site's rules gets a new printer, and no more" {
+  (x, wall, left) = each(
+    (4, Wall(:east, 3), "33 of 36 left"),
+    (4, Wall(:east, 4), "36 of 36 left"),
+    (5, Wall(:north, 1), "36 of 36 left"),
+  )
+
+  route = Route.from_walls(Peg { x, y: 3 }, [wall])
+  orchard = json.fill(
+    `{"job": "orchard", "faults": ?, "concrete": ?, "tests": [?], "dials": {}, "attempts": []}`,
+    Faults { slack_across: 4, skew: 2 },
+    36 - route.length(),
+    route,
+  )
+
+  best = `[["orchard", 2], ["shed", 3]]`
+  text = "\{\"visits\": [[\"orchard\", {orchard}], {old_barn}], \"best\": {best}}"
+  tab = open_saved(text, "/?job=orchard")
+  expect tab.is_visible(left) and tab.is_visible("Test 1") == (left == "33 of 36 left")
+  tab.click("The lane")
+  expect tab.has_text(css(".job:has([aria-label='2 of 3 stars']) h3"), "Pippin Orchard")
+  expect tab.has_text(css(".job:has([aria-label='3 of 3 stars']) h3"), "The Potting Shed")
+  tab.click(css("h3", text: "3. The Long Barn"))
+  expect tab.is_visible("22 of 24 left") and tab.is_visible("Test 1")
 }

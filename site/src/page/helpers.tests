@@ -18,3 +18,16 @@ pub fn open_job(job: Job, faults: Faults) -> BrowserTab {
 pub fn draw(tab: BrowserTab, keys: Str) {
   for key in keys.split(' ') { tab.press_in(css("#bed"), key) }
 }
+
+// Draws walls with the arrow keys, and prints them.
+pub fn print_path(tab: BrowserTab, walls: [(Text, Int)]) {
+  tab.click("New test")
+  for (key, squares) in walls {
+    for _ in 0..squares { draw(tab, key) }
+  }
+
+  draw(tab, "enter")
+}
+
+// What the tape measure found on each wall, with the newest test first.
+pub fn readings(tab: BrowserTab) -> List<Text> { tab.texts(css(".tape tbody td:nth-child(3)")) }

@@ -34,6 +34,7 @@
 .crooked { display: inline-block; color: #b8431d; transform: rotate(-4deg) skewX(-9deg); }
 
 .lane { width: min(100% - 2.5rem, 70rem); margin: 2rem auto 4rem; }
+.lane section + section { margin-top: 3rem; }
 .lane header { display: flex; flex-wrap: wrap; align-items: baseline; gap: 0 1rem; }
 .lane h2, .lane h3 { font-family: var(--font-heading); }
 .lane h2 { font-size: 1.6rem; }

@@ -12,28 +12,36 @@ import ../rules/jobs { Job }
 
 // These are only for show. A job's real faults are drawn when it starts.
 table sample_faults(job: Job) -> Faults {
-  :shed   => Faults { slack_across: 5 }
-  :lodge  => Faults { slack_across: 3, skew: 2 }
-  :barn   => Faults { slack_across: 1, slip_across: 2 }
-  :corner => Faults { slip_across: 2, slip_along: 1 }
-  :mill   => Faults { slack_across: 4, slack_along: 3, gearing: -1 }
-  :manor  => Faults { slack_across: 2, skew: 1, slip_across: 2, slip_along: 1 }
+  :shed    => Faults { slack_across: 5 }
+  :lodge   => Faults { slack_across: 3, skew: 2 }
+  :barn    => Faults { slack_across: 1, slip_across: 2 }
+  :corner  => Faults { slip_across: 2, slip_along: 1 }
+  :mill    => Faults { slack_across: 4, slack_along: 3, gearing: -1 }
+  :manor   => Faults { slack_across: 2, skew: 1, slip_across: 2, slip_along: 1 }
+  :orchard => Faults { slack_across: 4, skew: 2 }
 }
 
 pub view Lane() {
   <title>"The Crooked House Printer"</title>
   <Hero/>
   <main class="lane">
+    <JobList title="Crooked Lane" listed={jobs.in_lane}/>
+    <JobList title="Call-outs" listed={jobs.call_outs}/>
+  </main>
+}
+
+view JobList(title: Str, listed: List<Job>) {
+  <section aria-label={title}>
     <header>
-      <h2>"Crooked Lane"</h2>
+      <h2>{title}</h2>
       <p class="muted">
-        "{Job.all.count(job => is_mended(job))} of {Job.all.size} cottages stand straight"
+        "{listed.count(job => is_mended(job))} of {listed.size} cottages stand straight"
       </p>
     </header>
     <ol>
-      for job in Job.all { <li><JobCard job={job}/></li> }
+      for i, job in listed key job { <li><JobCard job={job} number={i + 1}/></li> }
     </ol>
-  </main>
+  </section>
 }
 
 fn is_mended(job: Job) -> Bool { game.so_far.best_stars(job) > 0 }
@@ -41,7 +49,8 @@ fn is_mended(job: Job) -> Bool { game.so_far.best_stars(job) > 0 }
 view Hero() {
   var done = 1.0
   live next_job = Job.all.first_where(job => not is_mended(job))
-  live faults = if @next_job is none {
+  live is_lane_straight = jobs.in_lane.all(job => is_mended(job))
+  live faults = if @is_lane_straight {
     Faults {}
   } else {
     Faults { slip_across: 1, slack_along: 1 }
@@ -63,20 +72,21 @@ view Hero() {
         "A giant nozzle prints houses layer by layer, and lately they look seasick. "
         "Draw test paths, read the walls that come out, and find what’s wrong with it."
       </p>
-      if @next_job is some(job) {
-        <a class="button primary" href="/?job={job.name}">"Go to {job.title}"</a>
-      } else {
+      if @is_lane_straight {
         <p>
           <strong>
             "The whole lane stands straight. Every job’s faults are drawn afresh each time."
           </strong>
         </p>
       }
+      if @next_job is some(job) {
+        <a class="button primary" href="/?job={job.name}">"Go to {job.title}"</a>
+      }
     </div>
   </header>
 }
 
-view JobCard(job: Job) {
+view JobCard(job: Job, number: Int) {
   live faults = if is_mended(job) { Faults {} } else { sample_faults(job) }
   live built = cottage.build(cottage.design_for(job), @faults, Faults {})
 
@@ -87,7 +97,7 @@ view JobCard(job: Job) {
       aria-label={if @built.is_true { "A straight cottage" } else { "A crooked cottage" }}
     />
     <div class="caption">
-      <h3>"{Int(job) + 1}. {job.title}"</h3>
+      <h3>"{number}. {job.title}"</h3>
       <Stars count={game.so_far.best_stars(job)}/>
       <p>{words.story(job)}</p>
       <small class="muted">{words.line_up(job)}</small>

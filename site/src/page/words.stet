@@ -8,12 +8,13 @@ import ../rules/visit { Visit }
 import ../rules/walls
 
 pub table story(job: Job) -> Str {
-  :shed   => "The walls have come out ribbed, like a knitted jumper. A belt must be loose."
-  :lodge  => "No corner is square, and the furniture keeps sliding to one end."
-  :barn   => "The longer the wall, the worse it gets. The cows refuse to go in."
-  :corner => "The owner blames the wind for the sway. There hasn’t been any wind."
-  :mill   => "The miller serviced the printer himself, and had some parts left over."
-  :manor  => "Guests have to lie down after looking at it. Nearly everything is broken."
+  :shed    => "The walls have come out ribbed, like a knitted jumper. A belt must be loose."
+  :lodge   => "No corner is square, and the furniture keeps sliding to one end."
+  :barn    => "The longer the wall, the worse it gets. The cows refuse to go in."
+  :corner  => "The owner blames the wind for the sway. There hasn’t been any wind."
+  :mill    => "The miller serviced the printer himself, and had some parts left over."
+  :manor   => "Guests have to lie down after looking at it. Nearly everything is broken."
+  :orchard => "The cider store leans, and the farmer won’t lose one tree to your tests."
 }
 
 // Such as "1 fault among 2 suspects".
@@ -60,7 +61,10 @@ pub fn advice(visit: Visit, known: Evidence, doubt: Doubt?) -> Text {
 fn remedy(visit: Visit, fault: Fault) -> Text {
   shape = shape_for(fault)
   if visit.concrete == 0 { return "there’s no concrete left" }
-  if visit.concrete < walls.length(shape.walls()) { return "you can’t afford its built-in shape" }
+  if visit.concrete < walls.length(visit.job.plan(shape)) {
+    return "you can’t afford its built-in shape"
+  }
+
   "the {shape.title.lower_ascii()} shows it up"
 }
 

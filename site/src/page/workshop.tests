@@ -92,7 +92,7 @@ test "one spiral of par length measures all six suspects at the manor" {
 
   for fault in faults.present() { tab.type(fault.title, "{faults.size(fault)}") }
   tab.click("Print the cottage")
-  expect tab.is_visible(role(:img, "3 of 3 stars")) and tab.is_visible("See the whole lane")
+  expect tab.is_visible(role(:img, "3 of 3 stars")) and tab.is_visible("Next: Pippin Orchard")
 }
 
 test "a job can be finished with no concrete left" {

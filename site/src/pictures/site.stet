@@ -13,12 +13,12 @@ import ../rules/jobs { Job }
 const share_for_walls = 0.86
 
 table roof_color(job: Job) -> Str {
-  :shed   => "#6f9a78"
-  :lodge  => "#cf6b47"
-  :barn   => "#b5483c"
-  :corner => "#62799b"
-  :mill   => "#d3a552"
-  :manor  => "#c25a45"
+  :shed or :orchard => "#6f9a78"
+  :lodge            => "#cf6b47"
+  :barn             => "#b5483c"
+  :corner           => "#62799b"
+  :mill             => "#d3a552"
+  :manor            => "#c25a45"
 }
 
 // How many courses are down when `done` of the work is, which runs from 0 to 1.

@@ -160,7 +160,7 @@ pub proof fn advised_shape_settles(
 ) {
   require doubt(job, done, weigh(job, done), dials) == some(:unsettled(fault))
   require could_be(job, done, one) and could_be(job, done, other)
-  require printer.print(one, shape_for(fault).walls())
-    == printer.print(other, shape_for(fault).walls())
+  require printer.print(one, job.plan(shape_for(fault)))
+    == printer.print(other, job.plan(shape_for(fault)))
   claim one.size(fault) == other.size(fault)
 }

@@ -1,10 +1,12 @@
-// The six jobs, and the faults that each one's printer may have.
+// The six jobs in the lane and the call-outs, and the faults that each one's printer may have.
 import json { Json }
 import random
 import ./faults { Fault, Faults }
 import ./printer
+import ./route { Route }
 import ./shapes { Shape, shape_for }
-import ./walls
+import ./sites { Site }
+import ./walls { Wall }
 
 // `budget` is the concrete for tests, and `par` is what an expert needs. Both are in squares.
 pub table Job | title: Str         | fault_count: Int | budget: Int | par: Int {
@@ -14,18 +16,20 @@ pub table Job | title: Str         | fault_count: Int | budget: Int | par: Int {
   corner      | "Windy Corner"     | 2                | 28          | 10
   mill        | "Miller’s Rest"    | 3                | 28          | 4
   manor       | "Seasick Manor"    | 5                | 40          | 12
+  orchard     | "Pippin Orchard"   | 2                | 36          | 9
 }
 
 Job is Json
 
 pub table Job.suspects(self, fault: Fault) -> Bool {
-  :shed   | :slack_across or :slack_along        => true
-  :lodge  | :slack_across or :skew               => true
-  :barn   | :slack_across or :slip_across        => true
-  :corner | :skew or :slip_across or :slip_along => true
-  :mill   | :slack_across or :slack_along or :skew or :gearing => true
-  :manor  | _                                    => true
-  _       | _                                    => false
+  :shed    | :slack_across or :slack_along          => true
+  :lodge   | :slack_across or :skew                 => true
+  :barn    | :slack_across or :slip_across          => true
+  :corner  | :skew or :slip_across or :slip_along   => true
+  :mill    | :slack_across or :slack_along or :skew or :gearing => true
+  :manor   | _                                      => true
+  :orchard | :slack_across or :skew or :slip_across => true
+  _        | _                                      => false
 }
 
 pub fn Job.suspect_list(self) -> List<Fault> { Fault.all.filter(fault => @suspects(fault)) }
@@ -36,6 +40,44 @@ pub fn Job.offers(self, shape: Shape) -> Bool {
 }
 
 pub fn Job.kit(self) -> List<Shape> { Shape.all.filter(shape => @offers(shape)) }
+
+// A call-out has a site. The jobs in the lane have an empty bed.
+pub table Job.site(self) -> Site? {
+  :shed or :lodge or :barn or :corner or :mill or :manor => none
+  :orchard => sites.orchard
+}
+
+pub fn Job.is_call_out(self) -> Bool { @site() is not none }
+
+pub const in_lane: List<Job> = Job.all.filter(job => not job.is_call_out())
+pub const call_outs: List<Job> = Job.all.filter(job => job.is_call_out())
+
+// Whether the ground lets a test follow this route.
+pub fn Job.admits(self, route: Route) -> Bool {
+  claim result == match @site() {
+    none => true
+    some(site) => route.start == site.stake
+      and every peg in route.pegs() { not site.obstacles.has(peg) }
+  }
+
+  (@site() else return true).admits(route)
+}
+
+// The way from the stake to a place where a built-in shape fits.
+table Job.lead_in(self, shape: Shape) -> List<Wall> {
+  :orchard | :hairpin or :long_wall => [Wall(:south, 2)]
+  :orchard | :set_square            => [Wall(:west, 2), Wall(:south, 2)]
+  _        | _                      => []
+}
+
+// All the walls that a built-in shape has at this job, and is charged for.
+pub fn Job.plan(self, shape: Shape) -> List<Wall> { @lead_in(shape) + shape.walls() }
+
+// A built-in shape as it's laid on this job's bed.
+pub fn Job.lay(self, shape: Shape) -> Route {
+  site = @site() else return Route.centered(@plan(shape))
+  Route.from_walls(site.stake, @plan(shape))
+}
 
 // Whether every part that isn't a suspect is sound.
 pub fn Job.covers(self, faults: Faults) -> Bool {
@@ -52,7 +94,7 @@ pub fn Job.allows(self, faults: Faults) -> Bool {
 pub proof fn kit_tells_apart(job: Job, one: Faults, other: Faults) {
   require job.covers(one) and job.covers(other)
   require every shape in job.kit() {
-    printer.print(one, shape.walls()) == printer.print(other, shape.walls())
+    printer.print(one, job.plan(shape)) == printer.print(other, job.plan(shape))
   }
 
   claim one == other
@@ -60,7 +102,7 @@ pub proof fn kit_tells_apart(job: Job, one: Faults, other: Faults) {
 
 // There's always enough concrete to print the whole kit.
 claim every job: Job {
-  job.kit().sum(shape => walls.length(shape.walls())) <= job.budget
+  job.kit().sum(shape => walls.length(job.plan(shape))) <= job.budget
 }
 
 // Every printer that the job could have, once each.

@@ -6,8 +6,13 @@ test "each job has as many printers as its suspects' sizes can make" {
   // The manor has five faults, so its count is a sum over the one part that's sound.
   manor = 2 * (6 * 4 * 3 * 3 * 4) + 2 * (6 * 6 * 3 * 3 * 4) + 2 * (6 * 6 * 4 * 3 * 4)
   counts = [6 + 6, 6 * 4, 6 * 3, 2 * 4 * 3 + 3 * 3, 2 * 6 * 6 * 4 + 2 * 6 * 4 * 4, manor]
-  expect Job.all.map(job => Set.of(job.printers()).size) == counts
-  expect Job.all.map(job => job.printers().size) == counts
+  expect in_lane.map(job => Set.of(job.printers()).size) == counts
+  expect in_lane.map(job => job.printers().size) == counts
+}
+
+test "so has each call-out" {
+  counts = [6 * 4 + 6 * 3 + 4 * 3]
+  expect call_outs.map(job => Set.of(job.printers()).size) == counts
 }
 
 test "a kit has the shapes for its job's suspects" {
@@ -27,11 +32,12 @@ fn expert_path(job: Job) -> List<Wall> {
     :barn => [Wall(:east, 5), Wall(:north, 1), Wall(:west, 1)]
     :corner => [Wall(:east, 5), Wall(:north, 5)]
     :manor => [Wall(:east, 5), Wall(:north, 5), Wall(:west, 1), Wall(:south, 1)]
+    else => panic("a call-out's par is tested on its site")
   }
 }
 
 test "a path as short as par can be drawn, and tells all of a job's printers apart" {
-  job = each(Job.all)
+  job = each(in_lane)
   path = expert_path(job)
   expect walls.length(path) == job.par and job.par <= job.budget
 
@@ -46,4 +52,17 @@ test "a path as short as par can be drawn, and tells all of a job's printers apa
   expect Set.of(printers.map(faults => printer.print(faults, path))).size == printers.size
 }
 
-expect Job.shed.next() == :lodge and Job.manor.next() is none
+expect Job.shed.next() == :lodge and Job.manor.next() == :orchard and Job.orchard.next() is none
+
+test "a call-out's built-in shapes can be drawn from its stake, whole and unturned" {
+  job = each(call_outs)
+  site = job.site() else panic("a call-out has a site")
+  for shape in job.kit() {
+    var drawn = Route(site.stake)
+    for heading in job.lay(shape).moves {
+      expect drawn.reach(drawn.end().moved(heading), site.obstacles.keys()) is none
+    }
+
+    expect drawn == job.lay(shape) and drawn.walls() == job.lead_in(shape) + shape.walls()
+  }
+}

@@ -116,7 +116,8 @@ pub fn Progress.buy_test(edit self, seen: Visit, route: Route) -> Bool {
   claim result
     == (old @visit(seen.job) == seen
       and not seen.is_finished()
-      and 1 <= route.length() <= seen.concrete)
+      and 1 <= route.length() <= seen.concrete
+      and seen.job.admits(route))
   claim result or self == old self
 
   // A test is charged to its own job, by its length.

@@ -70,7 +70,8 @@ fn game_in_progress() -> Progress {
   var progress = Progress()
   for job in Job.all {
     var visit = Visit(job, job.pick_printer(1))
-    _ = visit.buy_test(small_loop())
+    route = if job.is_call_out() { job.lay(job.kit()[0]) } else { small_loop() }
+    if not visit.buy_test(route) { panic("the test was refused") }
     progress.visits[job] = visit
     progress.best[job] = 1 + Int(job) % 3
   }

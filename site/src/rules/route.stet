@@ -58,13 +58,18 @@ pub fn Route.new(start: Peg) -> Route {
   Route { start, moves: [] }
 }
 
+pub fn Route.from_walls(start: Peg, plan: [Wall]) -> Route {
+  require start.is_on_bed()
+
+  Route { start, moves: plan.flat_map(wall => List.filled(wall.squares, wall.heading)) }
+}
+
 // The route that lays these walls in the middle of the bed.
 pub fn Route.centered(plan: [Wall]) -> Route {
-  moves = plan.flat_map(wall => List.filled(wall.squares, wall.heading))
-  pegs = Route { start: Peg { x: 0, y: 0 }, moves }.pegs()
+  pegs = Route.from_walls(Peg { x: 0, y: 0 }, plan).pegs()
   x = (bed_width - span_sum(pegs.map(peg => peg.x))) / 2
   y = (bed_depth - span_sum(pegs.map(peg => peg.y))) / 2
-  Route { start: Peg { x, y }, moves }
+  Route.from_walls(Peg { x, y }, plan)
 }
 
 fn span_sum(values: [Int]) -> Int { (values.min() else 0) + (values.max() else 0) }

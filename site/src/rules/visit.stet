@@ -6,7 +6,7 @@ import ./jobs { Job }
 import ./printer { Flaw }
 import ./route { Route }
 
-pub type Refusal = nothing_drawn | too_long | finished
+pub type Refusal = nothing_drawn | too_long | off_site | finished
 
 // `faults` is private, so the page learns about it only from a paid test or a printed cottage.
 // `attempts` has the dials that each cottage was printed with.
@@ -22,6 +22,8 @@ pub type Visit {
   // Every test has been paid for by its length, and never on credit.
   claim @concrete == @job.budget - @tests.sum(test => test.length())
   claim @concrete >= 0
+  // At a call-out, every test starts at the stake, and its plan touches no obstacle.
+  claim every test in @tests { @job.admits(test) }
   claim every method { carries_on(old self, self) }
 
 pub Visit is Json
@@ -63,12 +65,14 @@ pub fn Visit.refusal(self, route: Route) -> Refusal? {
   if @is_finished() { return :finished }
   if route.length() == 0 { return :nothing_drawn }
   if route.length() > @concrete { return :too_long }
+  if not @job.admits(route) { return :off_site }
   none
 }
 
 // Charges for a test. Only after that can `flaws` say how it printed.
 pub fn Visit.buy_test(edit self, route: Route) -> Bool {
-  claim result == (not old @is_finished() and 1 <= route.length() <= old @concrete)
+  claim result
+    == (not old @is_finished() and 1 <= route.length() <= old @concrete and @job.admits(route))
   claim result or identical(self, old self)
   claim if result {
     @concrete == old @concrete - route.length() and @tests == old @tests + [route]

@@ -58,3 +58,12 @@ test "a saved visit reads back, unless it breaks the rules" {
   expect json.try_decode<Visit>(saved.replace(`"concrete":26`, `"concrete":30`)) is none
   expect json.try_decode<Visit>(saved.replace(`"skew":0`, `"skew":1`)) is none
 }
+
+test "a call-out charges only for a test from its stake that touches no obstacle" {
+  var visit = Visit(:orchard, Faults { slack_across: 4, skew: 2 })
+  stake = Peg { x: 4, y: 3 }
+  expect not visit.buy_test(Route.from_walls(stake, [Wall(:east, each(4, 5))]))
+  expect not visit.buy_test(Route.from_walls(Peg { x: 5, y: 3 }, [Wall(:west, 1)]))
+  expect visit.concrete == 36
+  expect visit.buy_test(Route.from_walls(stake, [Wall(:east, 3)])) and visit.concrete == 33
+}
