@@ -16,7 +16,7 @@ test "the call-outs have their own heading and count, and are open from the star
   expect tab.texts(css(".lane h2")) == ["Crooked Lane", "Call-outs"]
   tab.store(:local, "crooked-house", `{"best": [["shed", 1], ["barn", 1], ["orchard", 2]]}`)
   expect tab.texts(css(".lane header p"))
-    == ["2 of 6 cottages stand straight", "1 of 1 cottages stand straight"]
+    == ["2 of 6 cottages stand straight", "1 of 9 cottages stand straight"]
   tab.click(css("h3", text: "1. Pippin Orchard"))
   expect tab.is_visible("36 of 36 left") and tab.is_visible("2 faults among 3 suspects")
 }

@@ -132,3 +132,21 @@ test "a saved call-out whose test breaks its site's rules gets a new printer, an
   tab.click(css("h3", text: "3. The Long Barn"))
   expect tab.is_visible("22 of 24 left") and tab.is_visible("Test 1")
 }
+
+test "a game from before the call-outs opens whole, and the barn plays as it did" {
+  tab = open_saved("\{\"visits\":[{old_barn}],\"best\":[[\"shed\",3]]}", "/")
+  expect tab.texts(css(".job:has([aria-label='3 of 3 stars']) h3")) == ["1. The Potting Shed"]
+  expect tab.count(css("[aria-label='Call-outs'] [aria-label='0 of 3 stars']")) == 9
+
+  tab.click(css("h3", text: "3. The Long Barn"))
+  expect tab.is_visible("22 of 24 left") and tab.texts(css(".size")) == ["1", "0"]
+  expect tab.is_visible("Test 1")
+  tab.click("Long wall")
+  expect tab.is_visible("east 8") and tab.is_enabled("Print test for 8")
+
+  // The middle of the picture is the peg at (6, 4).
+  tab.click("Clear")
+  tab.click(css("#bed"))
+  draw(tab, "down down down down down")
+  expect tab.is_visible("south 4")
+}

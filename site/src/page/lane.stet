@@ -12,13 +12,21 @@ import ../rules/jobs { Job }
 
 // These are only for show. A job's real faults are drawn when it starts.
 table sample_faults(job: Job) -> Faults {
-  :shed    => Faults { slack_across: 5 }
-  :lodge   => Faults { slack_across: 3, skew: 2 }
-  :barn    => Faults { slack_across: 1, slip_across: 2 }
-  :corner  => Faults { slip_across: 2, slip_along: 1 }
-  :mill    => Faults { slack_across: 4, slack_along: 3, gearing: -1 }
-  :manor   => Faults { slack_across: 2, skew: 1, slip_across: 2, slip_along: 1 }
-  :orchard => Faults { slack_across: 4, skew: 2 }
+  :shed     => Faults { slack_across: 5 }
+  :lodge    => Faults { slack_across: 3, skew: 2 }
+  :barn     => Faults { slack_across: 1, slip_across: 2 }
+  :corner   => Faults { slip_across: 2, slip_along: 1 }
+  :mill     => Faults { slack_across: 4, slack_along: 3, gearing: -1 }
+  :manor    => Faults { slack_across: 2, skew: 1, slip_across: 2, slip_along: 1 }
+  :orchard  => Faults { slack_across: 4, skew: 2 }
+  :meadow   => Faults { slack_along: 4, slip_along: 2 }
+  :green    => Faults { slack_along: 3, slip_across: 2 }
+  :quarry   => Faults { slip_across: 2, gearing: -1 }
+  :farm     => Faults { slack_along: 2, skew: -2, slip_across: 1 }
+  :copse    => Faults { slack_across: 3, skew: 1, slip_along: 2 }
+  :stones   => Faults { slack_across: 2, slack_along: 4, slip_along: 1, gearing: 1 }
+  :vicarage => Faults { slack_across: 5, skew: -1, slip_across: 1, slip_along: 2 }
+  :folly    => Faults { slack_across: 3, slack_along: 2, skew: 2, slip_across: 1, slip_along: 2 }
 }
 
 pub view Lane() {

@@ -8,13 +8,21 @@ import ../rules/visit { Visit }
 import ../rules/walls
 
 pub table story(job: Job) -> Str {
-  :shed    => "The walls have come out ribbed, like a knitted jumper. A belt must be loose."
-  :lodge   => "No corner is square, and the furniture keeps sliding to one end."
-  :barn    => "The longer the wall, the worse it gets. The cows refuse to go in."
-  :corner  => "The owner blames the wind for the sway. There hasn’t been any wind."
-  :mill    => "The miller serviced the printer himself, and had some parts left over."
-  :manor   => "Guests have to lie down after looking at it. Nearly everything is broken."
-  :orchard => "The cider store leans, and the farmer won’t lose one tree to your tests."
+  :shed     => "The walls have come out ribbed, like a knitted jumper. A belt must be loose."
+  :lodge    => "No corner is square, and the furniture keeps sliding to one end."
+  :barn     => "The longer the wall, the worse it gets. The cows refuse to go in."
+  :corner   => "The owner blames the wind for the sway. There hasn’t been any wind."
+  :mill     => "The miller serviced the printer himself, and had some parts left over."
+  :manor    => "Guests have to lie down after looking at it. Nearly everything is broken."
+  :orchard  => "The cider store leans, and the farmer won’t lose one tree to your tests."
+  :meadow   => "The hay is in, and it’s stacked just where you’d like to draw."
+  :green    => "The village has dug well after well, and wished for one straight wall."
+  :quarry   => "The foreman’s hut comes out a different size each day. Mind the boulders."
+  :farm     => "Nothing in this yard has ever been put away, and now the dairy leans too."
+  :copse    => "The woodcutter has retired, and won’t fell so much as a sapling."
+  :stones   => "The stones have stood true for ages. The ticket office lasted a week."
+  :vicarage => "The garden has run wild, and the vicar prays for a right angle."
+  :folly    => "A maze, a tower and a printer that nobody has ever serviced. Suspect everything."
 }
 
 // Such as "1 fault among 2 suspects".

@@ -13,12 +13,12 @@ import ../rules/jobs { Job }
 const share_for_walls = 0.86
 
 table roof_color(job: Job) -> Str {
-  :shed or :orchard => "#6f9a78"
-  :lodge            => "#cf6b47"
-  :barn             => "#b5483c"
-  :corner           => "#62799b"
-  :mill             => "#d3a552"
-  :manor            => "#c25a45"
+  :shed or :orchard or :quarry  => "#6f9a78"
+  :lodge or :green or :vicarage => "#cf6b47"
+  :barn or :meadow or :farm     => "#b5483c"
+  :corner or :copse             => "#62799b"
+  :mill or :stones              => "#d3a552"
+  :manor or :folly              => "#c25a45"
 }
 
 // How many courses are down when `done` of the work is, which runs from 0 to 1.

@@ -17,12 +17,12 @@ pub data Design {
 pub const porch_depth = 2
 
 pub table design_for(job: Job) -> Design {
-  :shed or :orchard => Design { width: 6, depth: 5, porch_width: 3, courses: 12 }
-  :lodge            => Design { width: 7, depth: 6, porch_width: 3, courses: 14 }
-  :barn             => Design { width: 9, depth: 5, porch_width: 2, courses: 13 }
-  :corner           => Design { width: 6, depth: 6, porch_width: 2, courses: 16 }
-  :mill             => Design { width: 6, depth: 5, porch_width: 2, courses: 19 }
-  :manor            => Design { width: 9, depth: 6, porch_width: 2, courses: 20 }
+  :shed or :orchard or :quarry  => Design { width: 6, depth: 5, porch_width: 3, courses: 12 }
+  :lodge or :green or :vicarage => Design { width: 7, depth: 6, porch_width: 3, courses: 14 }
+  :barn or :meadow or :farm     => Design { width: 9, depth: 5, porch_width: 2, courses: 13 }
+  :corner or :copse             => Design { width: 6, depth: 6, porch_width: 2, courses: 16 }
+  :mill or :stones              => Design { width: 6, depth: 5, porch_width: 2, courses: 19 }
+  :manor or :folly              => Design { width: 9, depth: 6, porch_width: 2, courses: 20 }
 }
 
 // The six walls, counterclockwise from the south-west corner.

@@ -9,27 +9,43 @@ import ./sites { Site }
 import ./walls { Wall }
 
 // `budget` is the concrete for tests, and `par` is what an expert needs. Both are in squares.
-pub table Job | title: Str         | fault_count: Int | budget: Int | par: Int {
-  shed        | "The Potting Shed" | 1                | 30          | 4
-  lodge       | "Skew-Whiff Lodge" | 2                | 24          | 3
-  barn        | "The Long Barn"    | 2                | 24          | 7
-  corner      | "Windy Corner"     | 2                | 28          | 10
-  mill        | "Miller’s Rest"    | 3                | 28          | 4
-  manor       | "Seasick Manor"    | 5                | 40          | 12
-  orchard     | "Pippin Orchard"   | 2                | 36          | 9
+pub table Job | title: Str            | fault_count: Int | budget: Int | par: Int {
+  shed        | "The Potting Shed"    | 1                | 30          | 4
+  lodge       | "Skew-Whiff Lodge"    | 2                | 24          | 3
+  barn        | "The Long Barn"       | 2                | 24          | 7
+  corner      | "Windy Corner"        | 2                | 28          | 10
+  mill        | "Miller’s Rest"       | 3                | 28          | 4
+  manor       | "Seasick Manor"       | 5                | 40          | 12
+  orchard     | "Pippin Orchard"      | 2                | 36          | 9
+  meadow      | "Haymaker’s Halt"     | 2                | 34          | 10
+  green       | "Wishing Well Green"  | 2                | 32          | 11
+  quarry      | "Quarry Bottom"       | 2                | 38          | 12
+  farm        | "Higgledy Farm"       | 3                | 40          | 13
+  copse       | "Woodcutter’s Copse"  | 3                | 48          | 14
+  stones      | "The Standing Stones" | 4                | 50          | 15
+  vicarage    | "The Old Vicarage"    | 4                | 52          | 16
+  folly       | "Tanglewood Folly"    | 5                | 62          | 18
 }
 
 Job is Json
 
 pub table Job.suspects(self, fault: Fault) -> Bool {
-  :shed    | :slack_across or :slack_along          => true
-  :lodge   | :slack_across or :skew                 => true
-  :barn    | :slack_across or :slip_across          => true
-  :corner  | :skew or :slip_across or :slip_along   => true
-  :mill    | :slack_across or :slack_along or :skew or :gearing => true
-  :manor   | _                                      => true
-  :orchard | :slack_across or :skew or :slip_across => true
-  _        | _                                      => false
+  :shed     | :slack_across or :slack_along           => true
+  :lodge    | :slack_across or :skew                  => true
+  :barn     | :slack_across or :slip_across           => true
+  :corner   | :skew or :slip_across or :slip_along    => true
+  :mill     | :slack_across or :slack_along or :skew or :gearing => true
+  :manor    | _                                       => true
+  :orchard  | :slack_across or :skew or :slip_across  => true
+  :meadow   | :slack_along or :slip_along or :gearing => true
+  :green    | :slack_across or :slack_along or :slip_across => true
+  :quarry   | :slip_across or :slip_along or :gearing => true
+  :farm     | :slack_along or :skew or :slip_across or :gearing => true
+  :copse    | :slack_across or :skew or :slip_across or :slip_along => true
+  :stones   | :slack_across or :slack_along or :slip_across or :slip_along or :gearing => true
+  :vicarage | :slack_across or :slack_along or :skew or :slip_across or :slip_along => true
+  :folly    | _                                       => true
+  _         | _                                       => false
 }
 
 pub fn Job.suspect_list(self) -> List<Fault> { Fault.all.filter(fault => @suspects(fault)) }
@@ -44,7 +60,15 @@ pub fn Job.kit(self) -> List<Shape> { Shape.all.filter(shape => @offers(shape)) 
 // A call-out has a site. The jobs in the lane have an empty bed.
 pub table Job.site(self) -> Site? {
   :shed or :lodge or :barn or :corner or :mill or :manor => none
-  :orchard => sites.orchard
+  :orchard  => sites.orchard
+  :meadow   => sites.meadow
+  :green    => sites.green
+  :quarry   => sites.quarry
+  :farm     => sites.farm
+  :copse    => sites.copse
+  :stones   => sites.stones
+  :vicarage => sites.vicarage
+  :folly    => sites.folly
 }
 
 pub fn Job.is_call_out(self) -> Bool { @site() is not none }
@@ -65,9 +89,29 @@ pub fn Job.admits(self, route: Route) -> Bool {
 
 // The way from the stake to a place where a built-in shape fits.
 table Job.lead_in(self, shape: Shape) -> List<Wall> {
-  :orchard | :hairpin or :long_wall => [Wall(:south, 2)]
-  :orchard | :set_square            => [Wall(:west, 2), Wall(:south, 2)]
-  _        | _                      => []
+  :orchard  | :hairpin or :long_wall                => [Wall(:south, 2)]
+  :orchard  | :set_square                           => [Wall(:west, 2), Wall(:south, 2)]
+  :meadow   | :arch                                 => [Wall(:west, 3)]
+  :meadow   | :tall_wall                            => [Wall(:south, 2), Wall(:west, 3)]
+  :green    | :long_wall                            => [Wall(:west, 2), Wall(:south, 2)]
+  :quarry   | :long_wall                            => [Wall(:west, 1), Wall(:north, 4)]
+  :quarry   | :tall_wall                            => [Wall(:south, 3), Wall(:east, 4)]
+  :farm     | :arch                                 => [Wall(:west, 3), Wall(:north, 1), Wall(:west, 2)]
+  :farm     | :long_wall                            => [Wall(:west, 3), Wall(:north, 3)]
+  :copse    | :set_square                           => [Wall(:west, 1), Wall(:south, 2)]
+  :copse    | :long_wall                            => [Wall(:west, 5), Wall(:north, 2)]
+  :copse    | :tall_wall                            => [Wall(:south, 3), Wall(:west, 1)]
+  :stones   | :long_wall                            => [Wall(:west, 1), Wall(:south, 3)]
+  :stones   | :tall_wall                            => [Wall(:east, 1), Wall(:south, 1), Wall(:east, 1)]
+  :vicarage | :hairpin or :set_square or :long_wall => [Wall(:south, 1)]
+  :vicarage | :arch                                 => [Wall(:west, 2)]
+  :vicarage | :tall_wall                            => [Wall(:south, 3), Wall(:west, 2)]
+  :folly    | :hairpin                              => [Wall(:north, 2)]
+  :folly    | :arch                                 => [Wall(:south, 3), Wall(:east, 2)]
+  :folly    | :set_square                           => [Wall(:south, 4)]
+  :folly    | :long_wall                            => [Wall(:west, 2), Wall(:north, 2)]
+  :folly    | :tall_wall                            => [Wall(:south, 2), Wall(:west, 2)]
+  _         | _                                     => []
 }
 
 // All the walls that a built-in shape has at this job, and is charged for.

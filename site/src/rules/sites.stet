@@ -52,3 +52,99 @@ pub const orchard = Site("""
   . T . . . . . . . . . . .
   . . . . . R R . . . . T .
   """)
+
+pub const meadow = Site("""
+  . . H H H . . . . H . . .
+  . . . . . . . . . H . . .
+  . . . . . . H . . H . . .
+  . . H H . . H . . . . . .
+  . . H H . . . . S . . . .
+  . . . . H . T T . . H H .
+  . . . H H . . . . . . H .
+  . . . . . H . T T . . . .
+  . H H . . H . . . T T . .
+  """)
+
+pub const green = Site("""
+  . . . W . . . . . W . . .
+  . . . W . . . . . . T . .
+  T T . . . W . . . . T . .
+  . . T T . . S . . . T . .
+  . . T . . T T T T . . . .
+  . . . . . . . . . . . . .
+  . T . T . . . . . . . . .
+  . T . T T . . . T T . W .
+  . T . . T . . . . T . W .
+  """)
+
+pub const quarry = Site("""
+  . . . . . . . . . . . R .
+  . . . . . R R . . . . R .
+  R . . R R . . . . . . . .
+  R . . R . . . . R R . . .
+  . . . S . . . . . R R . .
+  . . R . R R . . . . . . .
+  . . R . R . . . R R R . .
+  R R . . . . . . . . . . R
+  . . . . T . . . R R . . R
+  """)
+
+pub const farm = Site("""
+  . . . . . . . . H . . . .
+  H . . . . . . . H . . . .
+  H H . . . . . . . . . . .
+  . . . W . T T . H H H . .
+  . . . . . T . R . . . . H
+  . . T . . . . S . . . . H
+  T T T . . . H . T T T . .
+  T . . . . H H . . . . H .
+  T . . . . H . . H H . H .
+  """)
+
+pub const copse = Site("""
+  . . . . . T T T . . . . .
+  . . . . . . . . . . . . .
+  . . T T . T T T . R R . .
+  . T . . . . . . . S . . .
+  . T . . . T T T . . T T .
+  . T . . . T . . . . . . .
+  . T . . W . . R . . T . T
+  . . . . . . . R . . T . T
+  . T T T . . . . . T T . .
+  """)
+
+pub const stones = Site("""
+  . . . . R R . . . . . R R
+  . . . . . . R . R . R . .
+  . R . R R . . . R . R . .
+  . R . . . . . . . . R . .
+  . . . . T . R . . . R . .
+  . R R . . S . . . . . . R
+  . R . R . R . . R R . . R
+  . . . R . R R R . . R R .
+  . . . R . . . . . . . . .
+  """)
+
+pub const vicarage = Site("""
+  . . . . . T . . . . . T .
+  . . . . . T T T . . . T .
+  . . . W . . . . . . R . .
+  H H . . S T T . . R R . .
+  . . . H . . . . . . . . .
+  . T . H . H H . W . . . W
+  . T . . . . . T . . R . .
+  . . T . . . . T . R R . .
+  . . T T T . . T . . . . .
+  """)
+
+pub const folly = Site("""
+  . . . . . . . . . . . . .
+  . T . . . R R R R . H H .
+  T T . T . . . . . . . . .
+  . . . T . W . T T . R R .
+  . . . T . . S . . . . R .
+  . . T . . R . H . R . . .
+  . . T T . . . H . R . . .
+  . . . . . T . . . R . H H
+  . . W . . T . . . . . . .
+  """)
