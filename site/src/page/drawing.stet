@@ -3,6 +3,7 @@ import icons { Icon }
 import extra/undo
 import widgets/shortcuts { Command }
 import ./picture { Picture }
+import ./words
 import ../pictures/bed { Frame }
 import ../pictures/sketch { Dot }
 import ../rules/route { Peg, Route }
@@ -156,7 +157,6 @@ fn stepped(site: Site?, take draft: Route?, heading: Heading) -> Move {
 }
 
 fn describe(draft: Route?) -> Text {
-  walls = (draft else return "Nothing drawn").walls()
-  if walls.is_empty() { return "Now pick the next peg" }
-  walls.map(wall => "{wall.heading.name} {wall.squares}").join(", ")
+  route = draft else return "Nothing drawn"
+  if route.length() == 0 { "Now pick the next peg" } else { words.path(route) }
 }

@@ -15,6 +15,11 @@
 .awards li:not(.earned) { color: var(--muted-foreground); }
 .awards .earned span { color: var(--foreground); }
 
+.verdict .expert { width: min(38rem, 100% - 1.5rem); max-width: none; }
+.expert header { display: flex; align-items: center; justify-content: space-between; }
+.verdict .expert h2 { font-size: 1.4rem; }
+.expert :global(canvas) { margin: 0.75rem 0; border-radius: 10px; }
+
 @media (max-width: 60rem) {
   .handover { grid-template-columns: minmax(0, 1fr); }
 }

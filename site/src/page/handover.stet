@@ -1,13 +1,18 @@
 // The cottage is printed, and then the inspector gives a verdict.
 import icons { Icon }
+import widgets/dialog
 import ./picture { Picture }
 import ./playback
 import ./stars { Stars }
 import ./words
+import ../pictures/bed { Frame }
 import ../pictures/site
 import ../pictures/sketch { Dot }
 import ../rules/cottage { Cottage }
+import ../rules/jobs { Job }
+import ../rules/par
 import ../rules/progress { Star }
+import ../rules/route { Route }
 import ../rules/visit { Visit }
 
 // A cottage that `is_new` is printed while the player watches.
@@ -76,12 +81,38 @@ view Passed(visit: Visit, on.again) {
       </li>
     }
   </ul>
+  if par.expert_path(visit) is some(route) { <ExpertPath job={visit.job} route={route}/> }
   if visit.job.next() is some(job) {
     <a class="button primary" href="/?job={job.name}">"Next: {job.title}"</a>
   } else {
     <a class="button primary" href="/">"See the whole lane"</a>
   }
   <button on.click={on.again()}>"Play again, with faults drawn afresh"</button>
+}
+
+view ExpertPath(job: Job, route: Route) {
+  var is_open = false
+  live frame = Frame.whole_bed(Dot(560.0, 420.0))
+
+  <button on.click={@is_open = true}><Icon name={icons.route}/>"See the expert’s path"</button>
+  if @is_open {
+    <dialog.Dialog class="expert" aria-label="The expert’s path" on.close={@is_open = false}>
+      <header>
+        <h2>"The expert’s path"</h2>
+        <button autofocus on.click={@is_open = false}>"Close"</button>
+      </header>
+      <Picture
+        class="bed"
+        sketch={bed.draft(@frame, route, none, route.length(), site: job.site())}
+        role="img"
+        aria-label="The expert’s path on the site"
+      />
+      <p>"From the stake: " <strong>{words.path(route)}</strong></p>
+      <p class="muted">
+        "Its {route.length()} squares tell all the printers here apart, and no shorter path does."
+      </p>
+    </dialog.Dialog>
+  }
 }
 
 view Failed(visit: Visit, built: Cottage, on.back) {

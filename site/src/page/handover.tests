@@ -1,5 +1,5 @@
-import test_tabs { BrowserTab, css, role, wait }
-import ./helpers { draw, open_job }
+import test_tabs { BrowserTab, css, open_tab, role, wait }
+import ./helpers { draw, open_job, print_path, readings }
 import ../rules/faults { Faults }
 
 with test_tabs
@@ -20,6 +20,8 @@ test "a diagnosis within par earns three stars, and straightens the cottage in t
   expect tab.is_visible(role(:img, "3 of 3 stars"))
   expect tab.texts(css(".findings strong")) == ["East–west slack, 4", "Skew, −1"]
   expect tab.texts(css(".awards li"))[2] == "Proved with 3 squares of concrete, and par is 3"
+
+  expect not tab.is_visible("See the expert’s path")
 
   tab.click("Next: The Long Barn")
   expect tab.is_visible("24 of 24 left") and tab.is_visible("East–west slip")
@@ -135,4 +137,51 @@ test "each crooked cottage is counted, and a dial is marked with its latest wron
   tab.click("Print the cottage")
   expect tab.texts(css(".awards li:not(.earned)"))
     == ["It took 3 cottages. Get it right first time for a star."]
+}
+
+// The orchard, with a test of par length printed and the dials set to match it.
+fn diagnosed_orchard() -> BrowserTab {
+  tab = open_job(:orchard, Faults { skew: -1, slip_across: 2 })
+  print_path(tab, [("down", 2), ("right", 5), ("down", 1), ("left", 1)])
+  tab.type("Skew", "-1")
+  tab.type("East–west slip", "2")
+  tab
+}
+
+test "a call-out shows the expert's path only while its printer's cottage stands straight" {
+  tab = diagnosed_orchard()
+  expect readings(tab) == ["2 east", "2 short", "1 east", "exact"]
+  expect tab.is_visible("27 of 36 left") and tab.count(css(".badge", text: "Tested")) == 3
+  expect not tab.is_visible("See the expert’s path")
+
+  tab.click("Print the cottage")
+  expect tab.is_visible(role(:img, "3 of 3 stars"))
+  before = tab.stored(:local, "crooked-house")
+  tab.click("See the expert’s path")
+  expect tab.is_visible(role(:img, "The expert’s path on the site"))
+  expect tab.texts(css("dialog strong")) == ["south 2, east 5, south 1, west 1"]
+  tab.click("Close")
+  expect tab.stored(:local, "crooked-house") == before
+
+  tab.click("Play again, with faults drawn afresh")
+  expect tab.is_visible("36 of 36 left") and not tab.is_visible("See the expert’s path")
+  tab.click("The lane")
+  expect tab.texts(css(".job:has([aria-label='3 of 3 stars']) h3")) == ["1. Pippin Orchard"]
+}
+
+test "the expert's path closes if another window sends for a new printer" {
+  tab = diagnosed_orchard()
+  tab.click("Print the cottage")
+  tab.click("See the expert’s path")
+  open_tab("/?job=orchard").click("Play again, with faults drawn afresh")
+  expect not tab.is_visible(role(:dialog)) and tab.is_visible("36 of 36 left")
+}
+
+test "the last call-out can be played to par, and leads back to the lane" {
+  faults = Faults { slack_across: 5, skew: -2, slip_across: 3, slip_along: 1, gearing: 2 }
+  tab = open_job(:folly, faults)
+  print_path(tab, [("down", 2), ("left", 2), ("up", 6), ("right", 5), ("down", 2), ("left", 1)])
+  for fault in faults.present() { tab.type(fault.title, "{faults.size(fault)}") }
+  tab.click("Print the cottage")
+  expect tab.is_visible(role(:img, "3 of 3 stars")) and tab.is_visible("See the whole lane")
 }

@@ -3,6 +3,7 @@ import ../rules/evidence { Doubt, Evidence }
 import ../rules/faults { Fault }
 import ../rules/jobs { Job }
 import ../rules/progress { Star }
+import ../rules/route { Route }
 import ../rules/shapes { shape_for }
 import ../rules/visit { Visit }
 import ../rules/walls
@@ -33,6 +34,11 @@ pub fn line_up(job: Job) -> Text {
   } else {
     "{faults} among {suspects} suspects"
   }
+}
+
+// Such as "south 2, east 8".
+pub fn path(route: Route) -> Text {
+  route.walls().map(wall => "{wall.heading.name} {wall.squares}").join(", ")
 }
 
 pub fn signed(fault: Fault, size: Int) -> Text {
