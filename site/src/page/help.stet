@@ -71,6 +71,18 @@ pub view Help(on.close) {
         </figure>
       }
     </div>
+    <h3>"Call-outs"</h3>
+    <p>
+      "At a call-out, the ground decides what you can draw. Every test starts at the flagged stake, "
+      "and stops at the peg before a tree, a well or anything else that’s in the way. Only your "
+      "plan has to keep clear, and crooked concrete is measured as usual."
+    </p>
+    <p>
+      "A built-in shape may need a lead-in from the stake, which is printed and paid for like any "
+      "other wall. Built-in shapes alone never make par, which is the length of the shortest "
+      "single path that tells all the site’s printers apart. Once your cottage stands straight, "
+      "you can see such a path for nothing."
+    </p>
     <h3>"Keys, while the bed has the focus"</h3>
     <shortcuts.Sheet commands={drawing.commands}/>
   </dialog.Dialog>

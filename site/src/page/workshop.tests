@@ -9,6 +9,7 @@ test "the manual opens over a draft, and leaves it as it was" {
   draw(tab, "up up")
   tab.click("How to play")
   expect tab.count(css("dialog figure canvas")) == 4
+  expect tab.has_text(role(:dialog), "Every test starts at the flagged stake")
   tab.press("escape")
   expect not tab.is_visible(role(:dialog)) and tab.is_visible("north 2")
 }
