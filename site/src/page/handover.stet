@@ -103,7 +103,7 @@ view ExpertPath(job: Job, route: Route) {
       </header>
       <Picture
         class="bed"
-        sketch={bed.draft(@frame, route, none, route.length(), site: job.site())}
+        sketch={bed.draft(@frame, copy route, none, route.length(), site: job.site())}
         role="img"
         aria-label="The expert’s path on the site"
       />

@@ -116,6 +116,12 @@ pub fn doubt(job: Job, done: [Survey], known: Evidence, dials: Faults) -> Doubt?
     some(:miscounted) => not job.allows(dials)
   }
 
+  claim if result is some(:unsettled(fault)) {
+    every earlier: Fault {
+      if job.suspects(earlier) and comes_before(earlier, fault) { known.settled.has(earlier) }
+    }
+  }
+
   if done.is_empty() { return :untested }
   if done.find_last_where(survey => not survey.fits(dials)) is some(i) { return :unexplained(i) }
   if job.suspect_list().first_where(fault => not known.settled.has(fault)) is some(fault) {
@@ -160,6 +166,33 @@ pub proof fn advised_shape_settles(
 ) {
   require doubt(job, done, weigh(job, done), dials) == some(:unsettled(fault))
   require could_be(job, done, one) and could_be(job, done, other)
+  require printer.print(one, job.plan(shape_for(fault)))
+    == printer.print(other, job.plan(shape_for(fault)))
+  claim one.size(fault) == other.size(fault)
+
+  // The advice takes the faults in an order, and each shape leans on those that come before.
+  prove every earlier: Fault {
+    if comes_before(earlier, fault) { one.size(earlier) == other.size(earlier) }
+  }
+
+  settles_in_turn(job, fault, one, other)
+}
+
+pub spec fn comes_before(earlier: Fault, fault: Fault) -> Bool {
+  match fault {
+    :gearing => earlier is :slack_across | :slack_along | :skew
+    :slip_across | :slip_along => Int(earlier) < Int(fault) or earlier == :gearing
+    else => Int(earlier) < Int(fault)
+  }
+}
+
+proof fn settles_in_turn(job: Job, fault: Fault, one: Faults, other: Faults) {
+  require job.suspects(fault)
+  require every earlier: Fault {
+    if comes_before(earlier, fault) { one.size(earlier) == other.size(earlier) }
+  }
+
+  require job.covers(one) and job.covers(other)
   require printer.print(one, job.plan(shape_for(fault)))
     == printer.print(other, job.plan(shape_for(fault)))
   claim one.size(fault) == other.size(fault)

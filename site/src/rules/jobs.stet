@@ -123,6 +123,42 @@ pub fn Job.lay(self, shape: Shape) -> Route {
   Route.from_walls(site.stake, @plan(shape))
 }
 
+// A proof can't follow loops as long as these, so the build tries each shape at each job, and
+// keeps a record of those that pass.
+type WellLaid { job: Job, shape: Shape }
+  claim @job.admits(@job.lay(@shape)) and @job.lay(@shape).walls() == @job.plan(@shape)
+
+fn try_laying(job: Job, shape: Shape) -> WellLaid? {
+  route = job.lay(shape)
+  if job.admits(route) and route.walls() == job.plan(shape) {
+    WellLaid { job, shape }
+  } else {
+    none
+  }
+}
+
+const well_laid: List<WellLaid> =
+  Job.all.flat_map(job => job.kit().filter_map(shape => try_laying(job, shape)))
+
+// A built-in shape is laid whole and unturned after its lead-in, and the ground never refuses it.
+pub proof fn lays_the_plan(job: Job, shape: Shape) {
+  require job.offers(shape)
+  claim job.admits(job.lay(shape))
+  claim job.lay(shape).walls() == job.lead_in(shape) + shape.walls()
+  claim job.is_call_out() or job.lay(shape).walls() == shape.walls()
+
+  prove any it in well_laid { it.job == job and it.shape == shape }
+
+  if well_laid.first_where(it => it.job == job and it.shape == shape) is some(record) {
+    was_well_laid(record, job, shape)
+  }
+}
+
+proof fn was_well_laid(record: WellLaid, job: Job, shape: Shape) {
+  require record.job == job and record.shape == shape
+  claim job.admits(job.lay(shape)) and job.lay(shape).walls() == job.plan(shape)
+}
+
 // Whether every part that isn't a suspect is sound.
 pub fn Job.covers(self, faults: Faults) -> Bool {
   Fault.all.all(fault => @suspects(fault) or faults.size(fault) == 0)
