@@ -21,3 +21,8 @@ test "a crooked cottage doesn't show it" {
   visit.print_cottage()
   expect expert_path(visit) is none
 }
+
+test "no shorter path than par tells all of a call-out's printers apart" {
+  set_time_limit(120s)
+  expect is_the_least(each(jobs.call_outs))
+}

@@ -34,7 +34,7 @@ spec fn Route.square(self, move: Int) -> (Int, Int) {
 }
 
 // The route stays on the bed, and never lays a square twice.
-spec fn Route.can_be_laid(self) -> Bool {
+pub spec fn Route.can_be_laid(self) -> Bool {
   (every i in 0..=@moves.size {
     0 <= @x_after(i) <= bed_width and 0 <= @y_after(i) <= bed_depth
   })
@@ -195,4 +195,29 @@ pub fn Route.reach(edit self, target: Peg, obstacles: [Peg] = []) -> ignorable P
   }
 
   none
+}
+
+// Whether `longer` begins as this route does, and may go on from there.
+pub spec fn Route.leads_to(self, longer: Route) -> Bool {
+  longer.start == @start
+    and longer.moves.size >= @moves.size
+    and longer.moves[..@moves.size] == @moves
+}
+
+// The route with one more square, unless that can't be laid or ends on an obstacle.
+pub fn Route.extended(self, heading: Heading, obstacles: [Peg]) -> Route? {
+  claim match result {
+    some(next) => next.start == @start
+      and next.moves == @moves + [heading]
+      and (not @can_be_laid() or next.can_be_laid())
+    none => every longer: Route {
+      if @leads_to(longer) and longer.moves.get(@moves.size) == heading {
+        not (longer.can_be_laid() and longer.avoids(obstacles))
+      }
+    }
+  }
+
+  (from, to) = (@end(), @end().moved(heading))
+  if not to.is_on_bed() or obstacles.has(to) or @joins(from, to) { return none }
+  Route { start: @start, moves: copy @moves + [heading] }
 }
