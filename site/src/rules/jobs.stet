@@ -147,8 +147,6 @@ pub proof fn lays_the_plan(job: Job, shape: Shape) {
   claim job.lay(shape).walls() == job.lead_in(shape) + shape.walls()
   claim job.is_call_out() or job.lay(shape).walls() == shape.walls()
 
-  prove any it in well_laid { it.job == job and it.shape == shape }
-
   if well_laid.first_where(it => it.job == job and it.shape == shape) is some(record) {
     was_well_laid(record, job, shape)
   }

@@ -30,8 +30,6 @@ fn expert_route(job: Job) -> Route? {
   site = try job.site()
   var route = Route(site.stake)
   for heading in Route.from_walls(site.stake, expert_plan(job)).moves {
-    invariant route.can_be_laid()
-
     route = try route.extended(heading, site.obstacles.keys())
   }
 
@@ -72,8 +70,6 @@ pub proof fn par_can_be_met(job: Job) {
   require job.is_call_out()
   claim expert_route(job) is some(route) and meets_par(job, route)
   claim 1 <= job.par <= job.budget
-
-  prove any it in well_drawn { it.job == job }
 
   if well_drawn.first_where(it => it.job == job) is some(record) { was_well_drawn(record, job) }
   if expert_route(job) is some(route) { expert_tells_apart(job, route) }
