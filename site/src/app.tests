@@ -41,6 +41,11 @@ test "every screen fits a phone, and the test stays in view while a dial is turn
   tab.resize(360, 740)
   expect not tab.overflows_horizontally(css("html"))
 
+  // The folly has the longest gauge of concrete.
+  tab.visit("/?job=folly")
+  expect not tab.overflows_horizontally(css("html"))
+  expect not tab.overflows_horizontally(css(".hopper"))
+
   tab.visit("/?job=manor")
   tab.click("Hairpin")
   tab.click("Print test for 8")

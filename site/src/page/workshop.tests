@@ -165,3 +165,10 @@ test "the page says that it's printing only while it has a test to print" {
     },
   )
 }
+
+test "nothing that's done at random at a call-out makes the page panic" {
+  set_time_limit(120s)
+  tab = open_job(:orchard, Faults { slack_across: 2, skew: 1 })
+  draw(tab, "down right right right right right up enter")
+  tab.run_random_steps(60)
+}

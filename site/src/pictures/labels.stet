@@ -90,7 +90,7 @@ fn perches(ground: Ground, wall: Size) -> List<(Perch, Int)> {
 
   var found = List<(Perch, Int)>()
   for far, gap in [10.0, 24.0, 42.0, 66.0] {
-    for (share, off_middle) in [(0.5, 0), (0.3, 2), (0.7, 2)] {
+    for (share, off_middle) in [(0.5, 0), (0.3, 2), (0.7, 2), (0.1, 9), (0.9, 9)] {
       for (out, inward) in [(outward, 0), (outward * -1.0, 1)] {
         tip = from + (to - from) * share + out * (ground.width / 2.0)
         for (slide, slid) in [(0.0, 0), (1.0, 2), (-1.0, 2)] {
@@ -137,9 +137,21 @@ fn clutter(ground: Ground, wall: Size, label: Label, others: [Label]) -> Int {
   cost
 }
 
-pub fn Label.draw(self, edit sketch: Sketch, is_explained: Bool) {
-  (text, color) = if is_explained { (ticked(@words), "#b4ecc0") } else { (@words, "#ffe3a1") }
-  (root, aside) = (@perch.tip + @perch.out * (@perch.gap + 1.0), @perch.along() * 5.0)
-  sketch.shape([@perch.tip, root + aside, root - aside], color)
-  sketch.tag(text, @perch.area(tag_size(text, text_size)).center, text_size, "#22303c", color)
+// A label has a tick if the dials explain its wall. The tails go first, so that none hides a word.
+pub fn draw(edit sketch: Sketch, placed: [Label], explained: [Bool]) {
+  for i, label in placed {
+    perch = label.perch
+    (root, aside) = (perch.tip + perch.out * (perch.gap + 1.0), perch.along() * 4.0)
+    sketch.shape([perch.tip, root + aside, root - aside], color(explained[i]))
+  }
+
+  for i, label in placed {
+    text = if explained[i] { ticked(label.words) } else { label.words }
+    center = label.perch.area(tag_size(text, text_size)).center
+    sketch.tag(text, center, text_size, "#22303c", color(explained[i]))
+  }
+}
+
+fn color(is_explained: Bool) -> Text {
+  if is_explained { "#b4ecc0" } else { "#ffe3a1" }
 }

@@ -58,10 +58,8 @@ pub fn draw(
   obstacles = site.map(it => frame.obstacle_areas(it)) else []
   ground = Ground { size, corners: trail, width, plan, obstacles, compass: bed.compass(size) }
   letters = List.filled_by(survey.walls.size, i => letter(i))
-  for i, label in labels.place(ground, letters, captions(frame, survey)) {
-    label.draw(edit sketch, forecast?.get(i) == survey.flaws[i])
-  }
-
+  explained = List.filled_by(survey.walls.size, i => forecast?.get(i) == survey.flaws[i])
+  labels.draw(edit sketch, labels.place(ground, letters, captions(frame, survey)), explained)
   sketch
 }
 

@@ -1,4 +1,5 @@
 import ./sketch { Mark, tag_size }
+import ../rules/jobs
 import ../rules/route { Route }
 import ../rules/shapes { Shape }
 import ../rules/sites
@@ -116,13 +117,16 @@ test "each wall of a built-in shape has its whole reading" (shape: Shape, faults
   expect labels(picture).count(text => text.has(':')) == survey.walls.size
 }
 
-// A label as it's painted, and the tip of the tail that's painted just before it.
+// A label as it's painted, and the tip of its tail.
 data Painted { text: Text, center: Dot, size: Dot, tip: Dot }
 
+// A picture ends with a tail for each wall, and then a label for each.
 fn painted(picture: Sketch) -> List<Painted> {
-  List.filled_by(picture.marks.size - 1, i => i).filter_map(i => {
-    :shape(tail, _) = picture.marks[i] else return none
-    :tag(text, center, height, _, _) = picture.marks[i + 1] else return none
+  count = line_in(picture, concrete).size - 1
+  last = picture.marks[picture.marks.size - 2 * count..]
+  List.filled_by(count, i => {
+    :shape(tail, _) = last[i] else panic("a wall has no tail")
+    :tag(text, center, height, _, _) = last[count + i] else panic("a wall has no label")
     Painted { text, center, size: tag_size(text, height), tip: tail[0] }
   })
 }
@@ -142,8 +146,8 @@ fn distances(picture: Sketch, center: Dot, span: Dot) -> List<F64> {
   })
 }
 
-// Whether a label is whole in the picture and off all concrete, is no nearer to another wall than
-// to its own, and has a tail that touches its own.
+// Whether a label is whole in the picture and off all concrete, and has a tail that touches its
+// wall. A reading is also no nearer to another wall. A bare letter may have had no such place.
 fn is_plain(picture: Sketch, wall: Size) -> Bool {
   label = painted(picture)[wall]
   some(:line(_, _, width, _)) = picture.marks.first_where(mark => mark is :line(_, "#a59c89", _, _))
@@ -155,7 +159,8 @@ fn is_plain(picture: Sketch, wall: Size) -> Bool {
     and low.y >= 0.0
     and high.x <= picture.size.x
     and high.y <= picture.size.y
-    and away.all(distance => distance > width / 2.0 and distance > away[wall] - 0.5)
+    and away.all(distance => distance > width / 2.0)
+    and (not label.text.has(':') or away.all(distance => distance > away[wall] - 0.5))
     and distances(picture, label.tip, Dot {})[wall] < width / 2.0 + 0.5
 }
 
@@ -202,4 +207,16 @@ test "a site's obstacles are drawn round a print, and under concrete that's laid
   expect (water.x - (plan[1].x + plan[2].x) / 2.0).abs() < 0.01
     and (water.y - plan[0].y).abs() < 5.0
   expect picture.marks[at..].any(mark => mark is :line(_, "#a59c89", _, _))
+}
+
+test "at a call-out, even a bare letter on a built-in shape is clear of the concrete" (
+  faults: Faults,
+) {
+  (job, room) = (each(jobs.call_outs), each(size, phone))
+  for shape in job.kit() {
+    route = job.lay(shape)
+    survey = Survey { walls: route.walls(), flaws: printer.print(faults, route.walls()) }
+    picture = draw(room, route.start, survey, faults, 1.0, site: job.site())
+    for wall in 0..survey.walls.size { expect is_plain(picture, wall) }
+  }
 }
