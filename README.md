@@ -83,16 +83,26 @@ These are proved, in site/src/rules, with a note wherever a proof stops:
 - **The same path from a reset prints the same way,** whatever has happened in between.
 - **Tests are charged by their length before printing.** The concrete that's left is always the
   budget less the length of every test, and is never negative. Once a job is started, a test is
-  refused only if it's empty or costs too much, or the job is finished or has been changed by
-  another window, and then nothing changes. That the page saves the charge before it shows any
-  concrete is only tested.
+  refused only if it's empty, costs too much or breaks its site's rules, or the job is finished or
+  has been changed by another window, and then nothing changes. That the page saves the charge before
+  it shows any concrete is only tested.
+- **At a call-out, every test that's charged starts at the stake, and its plan touches no obstacle.**
+  Drawing never leads a path onto an obstacle. That it goes right up to one is only tested.
 - **Only faults that the built-in shapes can tell apart are combined.** Two printers that a job could
-  have never lay all of that job's shapes alike, and its budget covers printing them all.
+  have never lay all of that job's shapes alike, and its budget covers printing them all. At a
+  call-out that's with their lead-ins. Each is laid whole and unturned, and its site never refuses it.
+- **A call-out's par can be met, whichever printer it has.** The expert's path can be drawn from the
+  stake, is as long as par, fits the budget and tells all the printers apart. As the only test, it
+  earns the par star with the straight cottage. It's given out just when this printer's cottage
+  stands straight.
+- **No shorter single path tells a call-out's printers apart.** What's proved is that the search for
+  one misses no path. That it finds none is a test, which runs it on all nine sites.
 - **The advice and the badges can be trusted.** Every printer that the job allows is weighed once,
   and the real one is never ruled out. After the first test, "no other printer fits" is chosen just
   when the dials are the only printer that does, and then they're right. A dial is "Tested" just when
-  all the printers that fit agree on it. The shape that the advice names settles the fault that it
-  names. The wording, and which tests the page has weighed while one is printing, are only tested.
+  all the printers that fit agree on it. The shape that the advice names, with its lead-in, settles
+  the fault that it names. The wording, what it says you can afford, and which tests the page has
+  weighed while one is printing, are only tested.
 - **A dial turns to the size that's asked for,** if it's a suspect's, the size is in range and the job
   isn't finished. No other dial moves.
 - **The right dials correct any path, and only the right dials pass inspection.** A cottage that fails
@@ -103,31 +113,39 @@ These are proved, in site/src/rules, with a note wherever a proof stops:
   has earned there, and nothing lowers that.
 - **A path that's drawn stays on the bed, and never lays a square twice.** Its walls are the squares
   that were drawn. That a built-in shape is placed on the bed is only tested, for each shape, and a
-  path that's read from storage isn't checked.
+  path that's read from storage isn't checked for either.
 
 The proofs are about those functions, and say nothing of a call that panics. They take as given each
-job's suspects, count of faults, budget and par, and `Job.allows`, which says what printers it can
-have. The tests count those printers by hand. In site/src/pictures, it's also proved that a pointer
-over the bed picks a peg within half a square each way. The compiler checks that only the four moves
-in site/src/page/game.stet write to storage.
+job's suspects, count of faults, budget, par and site, and `Job.allows`, which says what printers it
+can have. The tests count those printers by hand, and compare the first site with the owner's map. In
+site/src/pictures, it's also proved that a pointer over the bed picks a peg within half a square each
+way. The compiler checks that only the four moves in site/src/page/game.stet write to storage.
 
 These are only tested:
 
-- That par can be met on every job, whichever printer it has. Par isn't claimed to be the least.
+- That par can be met at the six jobs, whichever printer each has. There, it isn't claimed to be the
+  least.
+- That built-in shapes alone never earn a call-out's par star, that no path meets par at two
+  call-outs, and that pars never fall. Those tests try every case.
+- That no reading covers concrete or is nearer to another wall than to its own. A wall with no such
+  place shows just its letter, and on a dense path those letters can crowd each other and the
+  concrete.
 - That the page calls those rules with the right job and values, such as the job as you saw it, and
   that its text gives away nothing about a fault that no test has paid for.
 - That damage to one job in a saved game loses nothing else.
 - All else that the page shows and does: the pictures, the table, drawing by mouse, touch and keys,
   reloading, two windows at once, storage that's full or damaged, and a phone's screen.
 
-These are checked as it runs: a saved job is read only if its faults are allowed and its charges add
-up. Otherwise that job gets a new printer, and the stars and the other jobs are kept. Most indexes
-and sums outside the rules, and a few inside, are guarded and not proved.
+These are checked as it runs: a saved job is read only if its faults are allowed, its charges add up
+and its tests keep to its site's rules. Otherwise that job gets a new printer, and the stars and the
+other jobs are kept. Most indexes and sums outside the rules, and a few inside, are guarded and not
+proved.
 
 ## The code
 
 - site/src/rules has the printer and the game, with no vars or views. proofs/ keeps the proofs that
-  took a long search.
+  took a long search. The call-outs' maps are in sites.stet. Changing one can make saved tests count
+  as damaged, and may need a new par, lead-ins and expert's path.
 - site/src/pictures turns those into lists of marks, which tests can read back.
 - site/src/page has the views, the saved game and the one file that paints a canvas.
 
