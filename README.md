@@ -21,6 +21,24 @@ were wrong, so running out of concrete is never a dead end.
 
 It's written in Stet, whose pages are experimental. It has been tried only in Chromium.
 
+## What a path will test
+
+A line under the bed names the dials that printing the path will mark "Tested", such as "Will test:
+East–west slack, Skew". Seeing it costs nothing, and changes nothing in the saved game.
+
+- **It names a dial only if that's sure,** whichever printer you have of those that fit your tests so
+  far. So it gives nothing away, and a lucky print may mark more dials than it named.
+- **It goes by the path and the earlier tests alone.** Hovering, the dials' settings and the concrete
+  that's left make no difference.
+- **The dials come in their own order,** without those that are already "Tested". With none to name,
+  it says "No new dial is sure to be tested."
+- **It's blank** while the path has no squares, while a test is still printing, and while a printed
+  test is shown in place of the bed.
+
+On a phone, or in any window up to 960 wide, the printed test stays in view while a dial is turned.
+It's above the dials if the window is upright, and beside them if it's sideways. While "New test" is
+open, the latest test is shown there.
+
 ## Call-outs
 
 On an empty bed, one spiral tells every printer apart. The nine call-outs are jobs where the ground
