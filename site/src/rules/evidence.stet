@@ -51,6 +51,20 @@ spec fn is_settled(job: Job, done: [Survey], fault: Fault) -> Bool {
   }
 }
 
+// Every printer that could have laid these tests, once each.
+pub fn fitting_printers(job: Job, done: [Survey]) -> List<Faults> {
+  claim result == job.printers().filter(faults => could_be(job, done, faults))
+
+  printers = job.printers()
+  proof filter_same(
+    printers,
+    faults => done.all(survey => survey.fits(faults)),
+    faults => could_be(job, done, faults),
+  )
+
+  printers.filter(faults => done.all(survey => survey.fits(faults)))
+}
+
 pub fn weigh(job: Job, done: [Survey]) -> Evidence {
   claim result.printer_count == job.printers().count(faults => could_be(job, done, faults))
   claim (result.printer_count == 1) == leave_no_doubt(job, done)
@@ -58,14 +72,7 @@ pub fn weigh(job: Job, done: [Survey]) -> Evidence {
     result.settled.has(fault) == (job.suspects(fault) and is_settled(job, done, fault))
   }
 
-  printers = job.printers()
-  fitting = printers.filter(faults => done.all(survey => survey.fits(faults)))
-  proof filter_same(
-    printers,
-    faults => done.all(survey => survey.fits(faults)),
-    faults => could_be(job, done, faults),
-  )
-
+  fitting = fitting_printers(job, done)
   proof one_is_left(job, done, fitting)
   settled = job.suspect_list().filter(fault => agree_on(fitting, fault))
   prove every fault: Fault { agree_on(fitting, fault) == is_settled(job, done, fault) } by {
@@ -75,7 +82,7 @@ pub fn weigh(job: Job, done: [Survey]) -> Evidence {
   Evidence { printer_count: fitting.size, settled }
 }
 
-fn agree_on(printers: [Faults], fault: Fault) -> Bool {
+pub fn agree_on(printers: [Faults], fault: Fault) -> Bool {
   printers.all(faults => faults.size(fault) == printers[0].size(fault))
 }
 
