@@ -40,7 +40,14 @@ body { background: none; }
 .drawable { cursor: crosshair; touch-action: none; }
 .drawable:focus-visible { outline: 3px solid #fab82a; outline-offset: -3px; }
 
-.site-note { margin: 0; padding: 0.6rem 1rem 0; }
+/* The line goes right under the bed. It has room for its longest text, so nothing moves as it changes. */
+.bench :is([role=tablist], .bed, .will-test) { order: -1; }
+.will-test { display: grid; margin: 0; font-weight: 600; }
+.will-test span { grid-area: 1 / 1; }
+.drawable ~ .will-test { padding: 0.6rem 1rem 0; }
+.drawable ~ .will-test::after { content: attr(data-longest); grid-area: 1 / 1; visibility: hidden; }
+
+.site-note { margin: 0; padding: 0.2rem 1rem 0; }
 .site-note strong { color: var(--primary-text); }
 
 .toolbar { display: flex; flex-wrap: wrap; align-items: center; gap: 0.5rem; padding: 0.7rem 1rem; }
@@ -58,7 +65,7 @@ body { background: none; }
 .panel h2 { font-family: var(--font-heading); font-size: 1.2rem; }
 
 .bench [role=tablist] { margin: 0; padding: 0 1rem; overflow-x: auto; }
-.bench [role=tabpanel] { margin: 0; padding: 0; }
+.bench [role=tabpanel] { display: flex; flex-direction: column; margin: 0; padding: 0; }
 .kit { border-top: 1px solid var(--border); }
 .shape { width: 1.5rem; height: 1.35rem; stroke: var(--primary-text); stroke-width: 0.8; stroke-linecap: round; }
 
@@ -93,11 +100,11 @@ body { background: none; }
 
 /* On a phone the dials are below the test, so its picture stays in view while they're turned. */
 @media (max-width: 37.5rem) and (min-height: 37rem) {
-  .floor { display: block; }
+  .floor { display: flex; flex-direction: column; align-items: stretch; gap: 0; }
   .floor > aside { margin-bottom: 1rem; }
   .bench, .bench [role=tabpanel] { display: contents; }
   .bench .bed { border-radius: 12px; }
-  .bench :is(.toolbar, .site-note) { padding-inline: 0; }
+  .bench :is(.toolbar, .site-note, .will-test) { padding-inline: 0; }
   .specimen { position: sticky; top: 0; z-index: 5; }
 
   /* The picture is four fifths as tall as it's wide, and the focus has to stop below it. */

@@ -6,6 +6,7 @@ import ./drawing { Drawing }
 import ./game
 import ./picture { Picture }
 import ./playback
+import ./will_test { WillTest }
 import ../pictures/sketch { Dot }
 import ../pictures/specimen
 import ../rules/evidence { Survey }
@@ -25,6 +26,7 @@ fn picture_size() -> Dot {
 pub view Bench(
   visit: Visit,
   surveys: List<Survey>,
+  is_printing: Bool,
   edit draft: Route?,
   edit history: undo.History<Route?>,
   edit printed: F64,
@@ -128,6 +130,12 @@ pub view Bench(
           </div>
         }
       }
+      // It's there on every tab, since a screen reader may miss a status that comes with its text.
+      <WillTest
+        job={visit.job}
+        surveys={surveys}
+        route={if @shown == :draft and not is_printing { @draft } else { none }}
+      />
     </tabs.Panel>
     <div class="toolbar kit" role="group" aria-label="Built-in shapes">
       <span class="muted">"Built-in shapes"</span>

@@ -52,6 +52,7 @@ pub view Floor(visit: Visit, on.build: Visit) {
     <Bench
       visit={visit}
       surveys={@surveys}
+      is_printing={@is_printing}
       draft={edit @drafts[Int(@job)]}
       history={edit @histories[Int(@job)]}
       printed={edit @printed}

@@ -71,6 +71,13 @@ pub view Help(on.close) {
         </figure>
       }
     </div>
+    <h3>"What a path will test"</h3>
+    <p>
+      "As you draw, the line under the bed names the dials that printing your path will mark "
+      "“Tested”, leaving out any that already are. It counts your earlier tests, and looking costs "
+      "nothing. It names a dial only if that’s sure whichever printer you may have, so a lucky "
+      "print can mark more."
+    </p>
     <h3>"Call-outs"</h3>
     <p>
       "At a call-out, the ground decides what you can draw. Every test starts at the flagged stake, "

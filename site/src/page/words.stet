@@ -41,6 +41,12 @@ pub fn path(route: Route) -> Text {
   route.walls().map(wall => "{wall.heading.name} {wall.squares}").join(", ")
 }
 
+// Such as "Will test: East–west slack, Skew".
+pub fn will_test(dials: [Fault]) -> Text {
+  if dials.is_empty() { return "No new dial is sure to be tested." }
+  "Will test: {dials.map(dial => dial.title).join(", ")}"
+}
+
 pub fn signed(fault: Fault, size: Int) -> Text {
   if size < 0 { "−{-size}" } else if size > 0 and fault.least < 0 { "+{size}" } else { "{size}" }
 }

@@ -10,6 +10,7 @@ test "the manual opens over a draft, and leaves it as it was" {
   tab.click("How to play")
   expect tab.count(css("dialog figure canvas")) == 4
   expect tab.has_text(role(:dialog), "Every test starts at the flagged stake")
+  expect tab.has_text(role(:dialog), "the line under the bed names the dials")
   tab.press("escape")
   expect not tab.is_visible(role(:dialog)) and tab.is_visible("north 2")
 }
