@@ -26,6 +26,12 @@ test "an earlier test can part two faults that a path would muddle" {
   expect named(:barn, [long_run], muddled) == [:slack_across]
 }
 
+test "a wall is a repeat only if its motor turned back the same way" {
+  (out, back) = (Wall(:east, 5), Wall(:west, 5))
+  expect distinct_runs([out, back, out, back]).map(run => (run.wall, run.reverses))
+    == [(out, false), (back, true), (out, true)]
+}
+
 // Prints the walls on each printer that the player might have, and looks at the badges.
 fn newly_tested_by_all(job: Job, done: [Survey], walls: [Wall]) -> List<Fault> {
   before = evidence.weigh(job, done).settled
