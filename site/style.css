@@ -86,11 +86,6 @@ body { background: none; }
 .gauge .full { background: #9c917c; }
 .gauge .par { margin-left: 4px; box-shadow: -4px 0 0 -1px var(--primary); }
 
-@media (max-width: 60rem) {
-  .floor { grid-template: none / minmax(0, 1fr); }
-  .floor > aside { grid-row: auto; }
-}
-
 @media (max-width: 37.5rem) {
   .workshop > header { gap: 0.3rem 0; justify-content: space-between; }
   .workshop > header > .ghost { padding-inline: 0.4rem; }
@@ -98,15 +93,31 @@ body { background: none; }
   .workshop hgroup { order: 1; flex-basis: 100%; }
 }
 
-/* On a phone the dials are below the test, so its picture stays in view while they're turned. */
-@media (max-width: 37.5rem) and (min-height: 37rem) {
-  .floor { display: flex; flex-direction: column; align-items: stretch; gap: 0; }
-  .floor > aside { margin-bottom: 1rem; }
+/* In a narrow window the dials are below the test, so its picture stays in view while they're turned. */
+@media (max-width: 60rem) {
+  .floor { display: flex; flex-direction: column; align-items: stretch; gap: 0 1rem; }
+  .floor > aside { grid-row: auto; margin-bottom: 1rem; }
   .bench, .bench [role=tabpanel] { display: contents; }
-  .bench .bed { border-radius: 12px; }
+  .floor .bed { border-radius: 12px; }
   .bench :is(.toolbar, .site-note, .will-test) { padding-inline: 0; }
-  .specimen { position: sticky; top: 0; z-index: 5; }
+  .specimen { position: sticky; top: 0; z-index: 5; object-fit: contain; background: #15395b; }
+}
 
-  /* The picture is four fifths as tall as it's wide, and the focus has to stop below it. */
-  :root:has(.specimen) { scroll-padding-top: 80vw; }
+@media (max-width: 60rem) and (orientation: portrait) {
+  .specimen { max-height: 50svh; }
+  .specimen + aside { margin-top: 1rem; }
+
+  /* The picture is at most four fifths as tall as it's wide, and the focus has to stop below it. */
+  :root:has(.specimen) { scroll-padding-top: min(80vw, 50svh + 0.5rem); }
+}
+
+/* Sideways there's no room above the dials, so all that follows the picture goes beside it. */
+@media (max-width: 60rem) and (orientation: landscape) {
+  .floor { display: grid; grid-template: none / minmax(0, 1fr) minmax(18rem, 1fr); align-items: start; }
+  :is(.floor, .bench, .bench [role=tabpanel]) > * { grid-column: 1 / -1; }
+
+  /* Its rows are those of the blank line, the legend, the shapes, the dials and the tape measure. */
+  .floor .bed.specimen { grid-area: span 5 / 1; max-height: 100svh; }
+  .bench:has(.specimen) :is(.toolbar, .will-test), .floor:has(.specimen) :is(.kit, aside, .tape) { grid-column: 2; }
+  .floor :is(.kit, aside, .tape) { order: 1; }
 }

@@ -1,4 +1,6 @@
 import test_tabs { BrowserTab, css, open_tab, role, wait }
+import ./page/helpers { draw, open_job }
+import ./rules/faults { Fault, Faults }
 
 with test_tabs
 
@@ -109,4 +111,56 @@ test "no control that the keys reach is hidden behind the test's picture" {
   }
 
   expect tab.is_focused("Draw another")
+}
+
+// Scrolls something to the foot of the window, and says whether both it and the whole of the test's
+// picture can then be seen.
+fn shows_with_picture(tab: BrowserTab, target: Str, height: F64) -> Bool {
+  before = tab.bounding_box(target)
+  tab.scroll_by(css("html"), 0.0, before.y + before.height + 10.0 - height)
+  (box, picture) = (tab.bounding_box(target), tab.bounding_box(css(".specimen")))
+  not box.overlaps(picture) and [box, picture].all(it => 0.0 <= it.y <= height - it.height)
+}
+
+test "on any phone, either way up, the printed test is in view at every dial" {
+  set_time_limit(120s)
+  (width, height) = each((390, 800), (320, 480), (800, 390), (568, 320))
+  tab = open_job(:folly, Faults {
+    slack_across: 5,
+    skew: -2,
+    slip_across: 3,
+    slip_along: 1,
+    gearing: 2,
+  })
+
+  tab.resize(width, height)
+  draw(tab, "down down left left up up up up up up right right right right right down down left")
+  draw(tab, "enter")
+  if each(false, true) { tab.click("Draw another") }
+
+  for fault in Fault.all { expect shows_with_picture(tab, fault.title, F64(height)) }
+  picture = tab.bounding_box(role(:img, "Test 1, as it was printed"))
+  tab.type("Wrong gear", "2")
+  expect tab.bounding_box(css(".specimen")) == picture
+
+  for target in [css(".advice"), "Print the cottage", css(".tape td", text: "1F")] {
+    expect shows_with_picture(tab, target, F64(height))
+  }
+
+  expect not tab.overflows_horizontally(css("html"))
+}
+
+test "while a path is drawn, only a narrow window shows the latest test too, until a new printer" {
+  tab = narrow_manor(390, 800)
+  for button in ["Arch", "Print test for 8", "Draw another"] { tab.click(button) }
+  latest = role(:img, "Test 2, as it was printed")
+  for width in [1280, 390] {
+    tab.resize(width, 800)
+    wait(100ms)
+    expect tab.is_visible(latest) == (width == 390) and tab.is_visible(css("#bed"))
+  }
+
+  tab.click("New printer")
+  tab.click("Start again")
+  expect tab.count(css(".specimen")) == 0 and tab.is_visible(css("#bed"))
 }

@@ -17,9 +17,18 @@ import ../rules/walls
 
 type Tab = printed(Size) | draft
 
-// A phone gets a smaller picture, so that its labels stay large enough to read.
-fn picture_size() -> Dot {
-  if Window.size().0 < 600 { Dot(400.0, 320.0) } else { Dot(760.0, 460.0) }
+// The sizes of the pictures, and whether the window is too narrow for the dials to be beside the
+// bed.
+data Layout { bed: Dot, specimen: Dot, is_narrow: Bool }
+
+// A phone gets a smaller picture, so that its labels stay large enough to read. Sideways, it shows
+// a printed test at half its width.
+fn Layout.of_window() -> Layout {
+  (small, large) = (Dot(400.0, 320.0), Dot(760.0, 460.0))
+  (width, height) = Window.size()
+  is_narrow = Window.matches_media("(max-width: 60rem)")
+  bed = if width < 600 { small } else { large }
+  Layout { bed, specimen: if is_narrow and width > height { small } else { bed }, is_narrow }
 }
 
 // `printed` is how much of the newest test is down, from 0 to 1.
@@ -31,7 +40,7 @@ pub view Bench(
   edit history: undo.History<Route?>,
   edit printed: F64,
 ) {
-  var size = picture_size()
+  var layout = Layout.of_window()
   var chosen: Tab = if visit.tests.is_empty() { :draft } else { :printed(visit.tests.size - 1) }
 
   live site = visit.job.site()
@@ -43,7 +52,7 @@ pub view Bench(
   task follow_window {
     loop {
       await Window.wait_for(["resize"])
-      @size = picture_size()
+      @layout = Layout.of_window()
     }
   }
 
@@ -94,7 +103,7 @@ pub view Bench(
           <Drawing
             draft={edit @draft}
             history={edit @history}
-            size={@size}
+            size={@layout.bed}
             site={@site}
             concrete={visit.concrete}
             on.print={print_draft()}
@@ -103,19 +112,12 @@ pub view Bench(
           </Drawing>
         }
         :printed(i) => {
-          done = if i == surveys.size - 1 { @printed } else { 1.0 }
-          <Picture
-            class="bed specimen"
-            sketch={specimen.draw(
-              @size,
-              visit.tests[i].start,
-              surveys[i],
-              visit.dials,
-              done,
-              site: @site,
-            )}
-            role="img"
-            aria-label="Test {i + 1}, as it was printed"
+          <Specimen
+            visit={visit}
+            surveys={surveys}
+            index={i}
+            printed={@printed}
+            size={@layout.specimen}
           />
           <div class="toolbar">
             <p class="legend muted">
@@ -148,6 +150,35 @@ pub view Bench(
       }
     </div>
   </section>
+
+  // Down at the dials the tabs are out of reach, so the latest test is shown without being picked.
+  if @layout.is_narrow and @shown == :draft and not surveys.is_empty() {
+    <Specimen
+      visit={visit}
+      surveys={surveys}
+      index={surveys.size - 1}
+      printed={@printed}
+      size={@layout.specimen}
+    />
+  }
+}
+
+view Specimen(visit: Visit, surveys: List<Survey>, index: Size, printed: F64, size: Dot) {
+  live done = if index == surveys.size - 1 { printed } else { 1.0 }
+
+  <Picture
+    class="bed specimen"
+    sketch={specimen.draw(
+      size,
+      visit.tests[index].start,
+      surveys[index],
+      visit.dials,
+      @done,
+      site: visit.job.site(),
+    )}
+    role="img"
+    aria-label="Test {index + 1}, as it was printed"
+  />
 }
 
 view PrintButton(visit: Visit, draft: Route?, on.print) {

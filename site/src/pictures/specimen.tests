@@ -73,6 +73,23 @@ expect reading(Flaw { extra: 2, drift: 8 }) == "2 long, 8 east"
 
 const phone = Dot(400.0, 320.0)
 
+test "the folly's expert path and its orange line stay in a phone's picture, whatever the dials" (
+  faults: Faults,
+  dials: Faults,
+) {
+  walls = [
+    Wall(:south, 2), Wall(:west, 2), Wall(:north, 6), Wall(:east, 5), Wall(:south, 2),
+    Wall(:west, 1),
+  ]
+  survey = Survey { walls, flaws: printer.print(faults, walls) }
+  picture = draw(phone, sites.folly.stake, survey, dials, 1.0, site: sites.folly)
+  dots = line_in(picture, concrete) + line_in(picture, forecast_color)
+  expect dots.size == 14
+  for dot in dots {
+    expect 6.0 < dot.x < phone.x - 6.0 and 6.0 < dot.y < phone.y - 6.0
+  }
+}
+
 // The labels with a reading that overlap another label, as they're painted.
 fn clashes(picture: Sketch) -> List<Text> {
   boxes = picture.marks.filter_map(mark => match mark {
