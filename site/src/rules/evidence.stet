@@ -54,6 +54,7 @@ spec fn is_settled(job: Job, done: [Survey], fault: Fault) -> Bool {
 // Every printer that could have laid these tests, once each.
 pub fn fitting_printers(job: Job, done: [Survey]) -> List<Faults> {
   claim result == job.printers().filter(faults => could_be(job, done, faults))
+  claim every faults: Faults { result.has(faults) == could_be(job, done, faults) }
 
   printers = job.printers()
   proof filter_same(
