@@ -64,6 +64,8 @@ decides what you can draw. They're all open from the start, and the manor leads 
 - A path that hasn't been printed is kept from screen to screen, but not after a reload.
 - The keys can't choose where a path starts. At the six jobs it's 3 squares from the west edge and 2
   from the south, from where par can be met.
+- A printed test's picture frames the plan and the concrete. With the dials far out, the orange line
+  of a winding path can run off it.
 - A new printer's faults are drawn afresh, so they may be the last one's. At the shed that's 1 time
   in 12.
 - A saved game isn't protected. Anyone can read its faults, or write in a path that's off the bed, or
@@ -121,6 +123,10 @@ These are proved, in site/src/rules, with a note wherever a proof stops:
   all the printers that fit agree on it. The shape that the advice names, with its lead-in, settles
   the fault that it names. The wording, what it says you can afford, and which tests the page has
   weighed while one is printing, are only tested.
+- **Every dial that the line names is "Tested" once that path has been printed,** and wasn't before.
+  An untested dial is left out only if two printers that fit your tests differ on it, and would lay
+  the path alike. The wording, when the line is blank, and that it's given the path on the bed and
+  the job's tests, are only tested.
 - **A dial turns to the size that's asked for,** if it's a suspect's, the size is in range and the job
   isn't finished. No other dial moves.
 - **The right dials correct any path, and only the right dials pass inspection.** A cottage that fails
@@ -150,6 +156,7 @@ These are only tested:
   concrete.
 - That the page calls those rules with the right job and values, such as the job as you saw it, and
   that its text gives away nothing about a fault that no test has paid for.
+- That seeing what a path will test costs nothing, and leaves the saved game as it was.
 - That damage to one job in a saved game loses nothing else.
 - All else that the page shows and does: the pictures, the table, drawing by mouse, touch and keys,
   reloading, two windows at once, storage that's full or damaged, and a phone's screen.
