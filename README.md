@@ -58,8 +58,8 @@ decides what you can draw. They're all open from the start, and the manor leads 
 
 ## Limits
 
-- With storage full, the game goes on and warns that it couldn't save. A reload then refunds a test
-  and keeps the faults.
+- With storage full, the game goes on and warns that it couldn't save. A reload then goes back to
+  the last save. It refunds a test and keeps the faults, and forgets any later cottage or star.
 - If two windows save within a few milliseconds, one move may be lost, even at different jobs.
 - A path that hasn't been printed is kept from screen to screen, but not after a reload.
 - The keys can't choose where a path starts. At the six jobs it's 3 squares from the west edge and 2
@@ -90,7 +90,9 @@ corrections off.
 
 ## The rules that it keeps
 
-These are proved, in site/src/rules, with a note wherever a proof stops:
+These are proved, in site/src/rules, except where a rule says that part of it is only tested. The
+proofs cover the game's moves. They don't cover saving, loading or what the page shows, so a save
+that's lost or damaged can still take back a test, a cottage or a star (see Limits).
 
 - **Faults have fixed whole-number sizes.** No test, dial or cottage changes them, or takes back an
   earlier test or cottage. Only a new printer does, and that starts its job afresh.
@@ -102,48 +104,49 @@ These are proved, in site/src/rules, with a note wherever a proof stops:
 - **Each fault does to a wall what the table above says,** and faults on one wall add up.
 - **The same path from a reset prints the same way,** whatever has happened in between.
 - **Tests are charged by their length before printing.** The concrete that's left is always the
-  budget less the length of every test, and is never negative. Once a job is started, a test is
-  refused only if it's empty, costs too much or breaks its site's rules, or the job is finished or
-  has been changed by another window, and then nothing changes. That the page saves the charge before
+  budget less the length of every test, and is never negative. That the page saves the charge before
   it shows any concrete is only tested.
+- **A test is refused only for a reason, and then costs nothing.** It's empty, costs too much or
+  breaks its site's rules, or the job is finished or has been changed by another window.
 - **At a call-out, every test that's charged starts at the stake, and its plan touches no obstacle.**
   Drawing never leads a path onto an obstacle. That it goes right up to one is only tested.
-- **Only faults that the built-in shapes can tell apart are combined.** Two printers that a job could
-  have never lay all of that job's shapes alike, and its budget covers printing them all. At a
-  call-out that's with their lead-ins. Each is laid whole and unturned, and its site never refuses it.
+- **Only faults that the built-in shapes can tell apart are combined.** No two of a job's printers lay
+  all its shapes alike, and its budget covers printing them all. At a call-out, each shape is laid
+  whole and unturned after its lead-in, and keeps to the site's rules.
 - **A call-out's par can be met, whichever printer it has.** The expert's path can be drawn from the
-  stake, is as long as par, fits the budget and tells all the printers apart. As the only test, it
-  earns the par star with the straight cottage. It's given out just when this printer's cottage
-  stands straight.
-- **No shorter single path tells a call-out's printers apart.** What's proved is that the search for
-  one misses no path. That it finds none is a test, which runs it on all nine sites.
-- **The advice and the badges can be trusted.** Every printer that the job allows is weighed once,
-  and the real one is never ruled out. After the first test, "no other printer fits" is chosen just
-  when the dials are the only printer that does, and then they're right. A dial is "Tested" just when
-  all the printers that fit agree on it. The shape that the advice names, with its lead-in, settles
-  the fault that it names. The wording, what it says you can afford, and which tests the page has
-  weighed while one is printing, are only tested.
-- **Every dial that the line names is "Tested" once that path has been printed,** and wasn't before.
-  An untested dial is left out only if two printers that fit your tests differ on it, and would lay
-  the path alike. The wording, when the line is blank, and that it's given the path on the bed and
-  the job's tests, are only tested.
-- **A dial turns to the size that's asked for,** if it's a suspect's, the size is in range and the job
-  isn't finished. No other dial moves.
+  stake, is as long as par, fits the budget and tells all the printers apart. If it's your only test,
+  a straight cottage earns the par star. You can see it once this printer's cottage stands straight,
+  and not before.
+- **No shorter single path tells a call-out's printers apart.** It's proved that the search for one
+  misses no path. That it finds none is only tested, by running it on all nine sites.
+- **The advice and the badges can be trusted.** Your tests never rule out the real printer, and the
+  count of printers that fit them is exact. A dial is "Tested" exactly when all those printers agree
+  on it. After the first test, the advice says "Go ahead!" exactly when the dials are the only
+  printer that fits. The shape that it names settles the fault that it names. Its wording, what it
+  says you can afford, and that it waits for a test to finish printing, are only tested.
+- **Every dial that the "Will test" line names is "Tested" once that path has been printed,** and
+  wasn't before. An untested dial is left out only if two printers that fit your tests differ on it,
+  and would lay the path alike. The wording, the dials' order and when the line is blank are only
+  tested.
+- **A dial turns to the size that's asked for,** if the job has that dial, the size is in range and
+  the job isn't finished. No other dial moves.
 - **The right dials correct any path, and only the right dials pass inspection.** A cottage that fails
-  has a corner off the plan. The inspector gives the worst corner's error, east or north, and blames
-  just the dials that were wrong. That a cottage's corners are gathered into the right courses, and so
-  that a passed one has them all on the plan, is only tested, against a square-by-square model.
+  has a corner off the plan. The inspector says how far off the worst corner is, east–west or
+  north–south, and blames just the dials that were wrong. That those corners are where the nozzle
+  went, and so are all on the plan in a cottage that passes, is only tested.
 - **Each star is earned just as it's described above.** A job keeps the most stars that one printer
-  has earned there, and nothing lowers that.
-- **A path that's drawn stays on the bed, and never lays a square twice.** Its walls are the squares
-  that were drawn. That a built-in shape is placed on the bed is only tested, for each shape, and a
-  path that's read from storage isn't checked for either.
+  has earned there, and no move lowers that.
+- **A path that you draw stays on the bed, and never lays a square twice.** Its walls are the squares
+  that were drawn. For the built-in shapes and their lead-ins, staying on the bed and laying no square
+  twice are only tested. A path that's read from storage isn't checked for either.
 
-The proofs are about those functions, and say nothing of a call that panics. They take as given each
-job's suspects, count of faults, budget, par and site, and `Job.allows`, which says what printers it
-can have. The tests count those printers by hand, and compare the first site with the owner's map. In
-site/src/pictures, it's also proved that a pointer over the bed picks a peg within half a square each
-way. The compiler checks that only the four moves in site/src/page/game.stet write to storage.
+The proofs say nothing of a move that stops with an error. They take as given each job's suspects,
+count of faults, budget, par and site, and `Job.allows`, which says what printers it can have. The
+tests check how many printers that makes, and compare the first site with the owner's map.
+
+In site/src/pictures, it's proved that a point on the bed is rounded to the nearest peg. That the
+pegs are painted in those places, so that you get the one that you pointed at, is only tested. The
+compiler checks that only the four moves in site/src/page/game.stet write to storage.
 
 These are only tested:
 
@@ -154,8 +157,9 @@ These are only tested:
 - That no reading covers concrete or is nearer to another wall than to its own. A wall with no such
   place shows just its letter, and on a dense path those letters can crowd each other and the
   concrete.
-- That the page calls those rules with the right job and values, such as the job as you saw it, and
-  that its text gives away nothing about a fault that no test has paid for.
+- That the page gives those rules the right values, such as the job as you saw it, its tests and the
+  path on the bed.
+- That the page's text gives away nothing about a fault that no test has paid for.
 - That seeing what a path will test costs nothing, and leaves the saved game as it was.
 - That damage to one job in a saved game loses nothing else.
 - All else that the page shows and does: the pictures, the table, drawing by mouse, touch and keys,
