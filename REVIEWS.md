@@ -58,3 +58,66 @@ All on the built site in Chromium, unless it says otherwise.
   the picture's arithmetic, the orange line stayed in it on 158,000 random paths and dials.
 
 Not tried: a real phone, a screen reader, other browsers, and two saves within milliseconds.
+
+## 2027-01-09, a second review, of 8b14616
+
+Two more bugs, both in the layout of small windows. None was found in the rules or the saved game.
+The code is as the first review saw it, so its three bugs still stand.
+
+### Bugs, worst first
+
+**1. In a small window that's wider than it's tall, the printed test shrinks to nothing.**
+
+- *Input:* a window 320 by 256, which is a screen of 1280 by 1024 at 400% zoom. Or a touch screen 412
+  by 400, about what a phone's split screen gives. At Tanglewood Folly, print the long path of the
+  ticket's case 7, and scroll to a dial.
+- *Right:* the path and the orange line can be seen. README.md says "in any window up to 960 wide,
+  the printed test stays in view while a dial is turned", and the advice says to follow that line.
+- *Seen:* at 320 by 256 the picture is 0 by 0 pixels, however the page is scrolled, so the player has
+  paid for a test that's never shown. At 412 by 400 it's 76 by 61 and can't be read, though at 412 by
+  420 it's 380 by 210. It's 54 wide at 390 by 370, and 24 wide at 360 by 330. The tape measure still
+  has the readings.
+
+**2. On a phone 320 wide, the verdict on a straight cottage is cut off.**
+
+- *Input:* a touch screen, 320 by 568. At The Long Barn, print the Hairpin, set the right dials and
+  print the cottage.
+- *Right:* the whole verdict can be read, as all the other screens can at that width.
+- *Seen:* the words and the buttons run about 15 pixels past the panel's right edge, which hides them.
+  The hint for the missing star is cut at "leave no doubt wi", and goes on "7, for a star". It fits
+  at 340 wide.
+
+### For the owner to decide
+
+- **Scrolling with a thumb can turn a dial.** At 390 by 800, set the right dials at Tanglewood Folly,
+  and swipe straight up from a slider's track. The page scrolls, and that dial jumps to where the
+  thumb landed and is saved: north–south slack went from 4 to 0.
+  A bare slider does the same in Chromium, but here six of them lie where a right thumb scrolls. "Go
+  ahead!" goes away, so only a player who was guessing anyway gets no new warning.
+- **A sideways phone over 960 wide loses the top of the picture.** At 1004 by 412, with the dial for the
+  wrong gear in view, the northern wall of case 7's path is off the screen. README.md's "On a phone"
+  holds only up to 960.
+- **On a phone, the tabs don't follow a new test.** At 390 wide, the sixth tab is cut off. After 12
+  tests the row still shows Test 1 to Test 5, so nothing on the screen says which test is pictured.
+
+### What was tried
+
+All on the built site in Chromium, with emulated touch, unless it says otherwise.
+
+- About 2,600 random steps in two windows on one job, with animations, resizing and reloads. There was
+  no page error, no charge or cottage without a click for it, and neither window fell behind.
+- Two windows printing at different jobs, eight times at each gap. A test was lost 8 times at 0 ms, 4
+  at 5 ms, once at 10 ms and never from 20 ms. That's README.md's limit, and too quick for one player.
+- Back with a question open, a page restored from the browser's cache, a frozen tab, and storage
+  cleared from another window. No saved type has changed since before the ticket.
+- Double clicks and taps where "Print test" comes up under "Draw another". They paid nothing.
+- Undo after a blocked key, a second Clear and the same shape twice. Of 250 random paths, a shake of
+  one pixel in the last click changed one, by going on round a wall to the peg that was clicked.
+- Every screen at 320, 360, 568 and 667 wide, for text that's cut off. Shift+Tab never put the focus
+  behind the picture. Dark mode, forced colors, and the names and statuses that a screen reader gets.
+- Tanglewood Folly with the processor slowed four times: about 0.07 s a key or a dial.
+- A cottage with all six dials far out. Its east end leaves the picture, and the verdict is whole.
+- By the picture's arithmetic, with faults and dials at their extremes, the orange line stayed in it
+  on 166,000 random paths, though once by just 2 pixels.
+
+Not tried: a real phone, a real screen reader, and other browsers.
