@@ -5,8 +5,17 @@ import ../rules/jobs { Job }
 import ../rules/visit { Visit }
 
 // Opens a job whose printer has these faults, in a browser that skips animations.
-pub fn open_job(job: Job, faults: Faults) -> BrowserTab {
+pub fn open_job(job: Job, faults: Faults) -> BrowserTab { visit_job(open_blank_tab(), job, faults) }
+
+// The same on a touch screen of this size.
+pub fn open_phone(job: Job, faults: Faults, width: Int, height: Int) -> BrowserTab {
   tab = open_blank_tab()
+  tab.add_touch_screen()
+  tab.resize(width, height)
+  visit_job(tab, job, faults)
+}
+
+fn visit_job(tab: BrowserTab, job: Job, faults: Faults) -> BrowserTab {
   tab.set_reduced_motion(true)
   saved = json.fill(`{"visits": [[?, ?]]}`, job, Visit(job, faults))
   tab.store(:local, "crooked-house", saved)
@@ -31,3 +40,19 @@ pub fn print_path(tab: BrowserTab, walls: [(Text, Int)]) {
 
 // What the tape measure found on each wall, with the newest test first.
 pub fn readings(tab: BrowserTab) -> List<Text> { tab.texts(css(".tape tbody td:nth-child(3)")) }
+
+// Whether all of something is in a window of this size, give or take the browser's rounding.
+pub fn is_on_screen(tab: BrowserTab, target: Str, width: Int, height: Int) -> Bool {
+  box = tab.bounding_box(target)
+  -1.0 < box.x < F64(width + 1) - box.width and -1.0 < box.y < F64(height + 1) - box.height
+}
+
+// Slides a finger from a point of the target, by `right` and `down` pixels, and lifts it.
+pub fn swipe(tab: BrowserTab, target: Str, x: F64, y: F64, right: F64, down: F64) {
+  tab.finger_down(target, x, y)
+  tab.finger_move(target, x + right, y + down)
+  tab.finger_up()
+}
+
+// How far down the page has been scrolled.
+pub fn scrolled(tab: BrowserTab) -> F64 { -tab.bounding_box(css("html")).y }
