@@ -1,11 +1,19 @@
 // How the floor is laid out on phones and in small windows.
-import test_tabs { BrowserTab, css }
-import ./helpers { is_on_screen, open_phone, scrolled, swipe }
+import test_tabs { BrowserTab, css, wait }
+import ./helpers { draw, is_on_screen, open_phone, scrolled, swipe }
 import ../pictures/bed { Frame }
 import ../pictures/sketch { Dot }
 import ../rules/faults { Faults }
 
 with test_tabs
+
+const folly_faults = Faults {
+  slack_across: 2,
+  slack_along: 4,
+  skew: 1,
+  slip_across: 1,
+  gearing: -1,
+}
 
 // Where a peg is, in pixels from the corner of the bed. The canvas has two pixels for each unit.
 fn peg_place(tab: BrowserTab, x: Int, y: Int) -> Dot {
@@ -54,4 +62,54 @@ test "on a sideways phone, Draw another shows the bed and its buttons, with room
   }
 
   expect scrolls_beside_bed(tab) and tab.texts(css(".route")) == ["east 1, north 1, west 1"]
+}
+
+fn resize(tab: BrowserTab, width: Int, height: Int) {
+  tab.resize(width, height)
+  wait(50ms)
+}
+
+// The folly has the longest "Will test" line, and a note about its site. A winding path is waiting
+// on its bed.
+fn crowded_bench() -> BrowserTab {
+  tab = open_phone(:folly, folly_faults, 844, 390)
+  draw(tab, "left enter")
+  tab.tap("Draw another")
+  draw(tab, "down down left left up up up up up up right right right right right down down left")
+  tab
+}
+
+test "however the bed is opened on any sideways phone, it can be seen, drawn on and scrolled past" {
+  set_time_limit(120s)
+  button = each("Draw another", "New test", "Tall wall")
+  tab = crowded_bench()
+  for width in [568, 599, 600, 740, 960, 961, 1100] {
+    for height in [320, 412, 540] {
+      resize(tab, width, height)
+      tab.tap("Test 1")
+      tab.tap(button)
+      for target in [css("#bed"), css(".will-test"), "Undo", css(".bench .primary")] {
+        expect is_on_screen(tab, target, width, height)
+      }
+
+      expect peg_place(tab, 1, 0).x - peg_place(tab, 0, 0).x >= 20.0
+      path = tab.texts(css(".route"))
+      expect scrolls_beside_bed(tab) and tab.texts(css(".route")) == path
+      expect not tab.overflows_horizontally(css("html"))
+    }
+  }
+}
+
+test "in any narrow window, either way up, Draw another shows the whole bed" {
+  set_time_limit(120s)
+  tab = crowded_bench()
+  for width in [320, 412, 559, 600, 960] {
+    for height in [256, 320, 480, 600, 959, 1200] {
+      resize(tab, width, height)
+      tab.tap("Test 1")
+      tab.scroll_by(css("html"), 0.0, 2000.0)
+      tab.press_in("Draw another", "enter")
+      expect is_on_screen(tab, css("#bed"), width, height)
+    }
+  }
 }
