@@ -35,6 +35,13 @@ East–west slack, Skew". Seeing it costs nothing, and changes nothing in the sa
 - **It's blank** while the path has no squares, while a test is still printing, and while a printed
   test is shown in place of the bed.
 
+## Phones and small windows
+
+On a sideways phone, from 568 by 320 up, the bed has the "Will test" line, Undo and "Print test"
+beside it, where a thumb can also scroll. Opening the bed brings them all into view, and its pegs are
+at least 20 pixels apart. Any sideways window from 560 wide is laid out that way, unless it's both
+over 960 wide and over 560 tall.
+
 On a phone, or in any window up to 960 wide, the printed test stays in view while a dial is turned.
 It's above the dials if the window is upright, and beside them if it's sideways. While "New test" is
 open, the latest test is shown there.

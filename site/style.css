@@ -99,6 +99,7 @@ body { background: none; }
   .floor > aside { grid-row: auto; margin-bottom: 1rem; }
   .bench, .bench [role=tabpanel] { display: contents; }
   .floor .bed { border-radius: 12px; }
+  .drawable { max-width: calc((100svh - 1rem) * 1.25); margin-inline: auto; }
   .bench :is(.toolbar, .site-note, .will-test) { padding-inline: 0; }
   .specimen { position: sticky; top: 0; z-index: 5; object-fit: contain; background: #15395b; }
 }
@@ -108,7 +109,7 @@ body { background: none; }
   .specimen + aside { margin-top: 1rem; }
 
   /* The picture is at most four fifths as tall as it's wide, and the focus has to stop below it. */
-  :root:has(.specimen) { scroll-padding-top: min(80vw, 50svh + 0.5rem); }
+  .bench:has(.specimen) .toolbar *, .floor:has(.specimen) :is(aside, .tape) * { scroll-margin-top: min(80vw, 50svh + 0.5rem); }
 }
 
 /* Sideways there's no room above the dials, so all that follows the picture goes beside it. */
@@ -121,3 +122,20 @@ body { background: none; }
   .bench:has(.specimen) :is(.toolbar, .will-test), .floor:has(.specimen) :is(.kit, aside, .tape) { grid-column: 2; }
   .floor :is(.kit, aside, .tape) { order: 1; }
 }
+
+/* On a sideways phone the bed's buttons go beside it, where a thumb can also scroll. The bed is 1.25
+   times as wide as it's tall, and its pegs are 20 pixels apart at 16.5rem. The path's words come
+   last, since they can run to any length. */
+.bench .sideways[role=tabpanel] {
+  display: grid;
+  grid-template: auto auto 1fr / minmax(0, max(17rem, (100svh - 3rem) * 1.25)) minmax(15rem, 1fr);
+  align-items: start;
+}
+
+.bench .sideways[role=tabpanel] > * { grid-column: 2; padding-inline: 0.75rem; }
+.bench .sideways[role=tabpanel] > .drawable { grid-area: 1 / 1 / -1; margin-bottom: 0.75rem; padding: 0; }
+.sideways .primary { flex-basis: 100%; }
+.sideways .route { order: 1; }
+
+/* When the bed is scrolled to, the tabs stay in sight too, if the buttons leave room for them. */
+.sideways .drawable { scroll-margin-top: clamp(0rem, 100svh - 19.5rem, 2.75rem); }

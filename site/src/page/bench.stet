@@ -17,18 +17,24 @@ import ../rules/walls
 
 type Tab = printed(Size) | draft
 
-// The sizes of the pictures, and whether the window is too narrow for the dials to be beside the
-// bed.
-data Layout { bed: Dot, specimen: Dot, is_narrow: Bool }
+// The sizes of the pictures. A window `is_narrow` if the dials can't be beside the bed, and it
+// `is_sideways` if the bed's own buttons have to be, since there's no room for them below it.
+data Layout { bed: Dot, specimen: Dot, is_narrow: Bool, is_sideways: Bool }
 
-// A phone gets a smaller picture, so that its labels stay large enough to read. Sideways, it shows
-// a printed test at half its width.
+// A phone gets smaller pictures, so that their labels stay large enough to read. Sideways, it shows
+// them at about half its width.
 fn Layout.of_window() -> Layout {
   (small, large) = (Dot(400.0, 320.0), Dot(760.0, 460.0))
   (width, height) = Window.size()
   is_narrow = Window.matches_media("(max-width: 60rem)")
-  bed = if width < 600 { small } else { large }
-  Layout { bed, specimen: if is_narrow and width > height { small } else { bed }, is_narrow }
+  is_sideways = Window.matches_media("(min-width: 35rem) and (orientation: landscape)")
+    and (is_narrow or Window.matches_media("(max-height: 35rem)"))
+  Layout {
+    bed: if width < 600 or is_sideways { small } else { large },
+    specimen: if width < 600 or (is_narrow and width > height) { small } else { large },
+    is_narrow,
+    is_sideways,
+  }
 }
 
 // `printed` is how much of the newest test is down, from 0 to 1.
@@ -74,12 +80,19 @@ pub view Bench(
   fn load(shape: Shape) {
     var route = @draft
     @history.change(edit route, it => it = visit.job.lay(shape))
-    (@draft, @chosen) = (route, :draft)
+    @draft = route
+    show(:draft)
   }
 
   fn draw_another() {
-    @chosen = :draft
     Window.focus("bed")
+    show(:draft)
+  }
+
+  fn show(tab: Tab) {
+    // Sideways, the bed and its buttons need the whole height of the window.
+    if @layout.is_sideways and tab == :draft and @shown != :draft { Window.scroll_to("bed") }
+    @chosen = tab
   }
 
   <section class="panel bench" aria-label="Tests">
@@ -88,7 +101,7 @@ pub view Bench(
       aria-label="Tests"
       items={@all_tabs}
       selected={@shown}
-      on.select={@chosen = value}
+      on.select={show(value)}
     >
       view label(tab) {
         match tab {
@@ -97,7 +110,7 @@ pub view Bench(
         }
       }
     </tabs.Tabs>
-    <tabs.Panel id="tests">
+    <tabs.Panel id="tests" class.sideways={@layout.is_sideways and @shown == :draft}>
       match @shown {
         :draft => {
           <Drawing
