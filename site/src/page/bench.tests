@@ -56,6 +56,32 @@ test "a draft is kept while an earlier test is looked at" {
   expect tab.is_visible("north 2")
 }
 
+// Presses a key wherever the focus is, and lets it repeat before it's let go.
+fn hold(tab: BrowserTab, key: Str, repeats: Int) {
+  tab.key_down(key)
+  for _ in 0..repeats { tab.key_repeat(key) }
+  tab.key_up(key)
+}
+
+test "holding Enter on Draw another just opens the bed, and it takes a fresh press to print" {
+  tab = open_barn()
+  for button in ["Long wall", "Print test for 8", "Hairpin", "Test 1"] { tab.click(button) }
+  tab.focus("Draw another")
+  hold(tab, "enter", 5)
+  expect concrete_left(tab) == "16 of 24 left" and tab.texts(role(:tab)) == ["Test 1", "New test"]
+  expect tab.texts(css(".route")) == ["east 3, north 2, west 3"]
+  tab.press("enter")
+  expect concrete_left(tab) == "8 of 24 left"
+  expect tab.is_visible(role(:img, "Test 2, as it was printed"))
+}
+
+test "a held arrow goes on drawing" {
+  tab = open_barn()
+  tab.focus(css("#bed"))
+  hold(tab, "right", 4)
+  expect tab.texts(css(".route")) == ["east 5"]
+}
+
 test "Undo brings back a draft that a built-in shape replaced" {
   tab = open_barn()
   draw(tab, "up left")
