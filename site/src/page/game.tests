@@ -76,6 +76,48 @@ test "a move that can't be taken back is made only on the job that the player sa
   expect tab.is_visible("Another window has changed this job, so nothing was done.")
 }
 
+test "a key that's still held from somewhere else saves nothing, whichever control it repeats on" {
+  set_time_limit(120s)
+  key = each("enter", "space", "right", "down", "end")
+  tab = open_job(:shed, Faults { slack_along: 2 })
+  tab.click("Hairpin")
+  tab.press_in("North–south slack", "right")
+  before = tab.stored(:local, "crooked-house")
+
+  controls: List<Text> = [
+    css("#bed"), "Print test for 8", "East–west slack", "North–south slack", "Print the cottage",
+    "Print anyway", "Start again",
+  ]
+  for control in controls {
+    tab.focus(role(:tabpanel))
+    tab.key_down(key)
+    if control == "Print anyway" { tab.click("Print the cottage") }
+    if control == "Start again" { tab.click("New printer") }
+    tab.focus(control)
+    for _ in 0..2 { tab.key_repeat(key) }
+    tab.key_up(key)
+    expect tab.stored(:local, "crooked-house") == before
+    if tab.is_visible(role(:dialog)) { tab.press("escape") }
+    tab.click("Hairpin")
+  }
+}
+
+test "a move that's refused isn't made by the same key's repeat" {
+  set_time_limit(120s)
+  move = each(Move.all)
+  tab = open_job(:shed, Faults { slack_along: 2 })
+  button = prepare(tab, move)
+  theirs = json.fill(`{"visits": [["shed", ?]]}`, Visit(:shed, Faults { slack_across: 5 }))
+  tab.focus(if move == :print_test { each(button, css("#bed")) } else { button })
+  tab.store(:local, "crooked-house", theirs, is_heard: false)
+
+  tab.key_down("enter")
+  before = tab.stored(:local, "crooked-house")
+  for _ in 0..4 { tab.key_repeat("enter") }
+  tab.key_up("enter")
+  expect tab.stored(:local, "crooked-house") == before and tab.is_visible("30 of 30 left")
+}
+
 test "a damaged job starts afresh, and the stars and the other jobs are kept" {
   tab = open_job(:shed, Faults { slack_along: 2 })
   draw(tab, "up right down enter")
