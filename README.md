@@ -35,6 +35,11 @@ East–west slack, Skew". Seeing it costs nothing, and changes nothing in the sa
 - **It's blank** while the path has no squares, while a test is still printing, and while a printed
   test is shown in place of the bed.
 
+## Only when you mean it
+
+- **Only a fresh press of a key pays for anything.** A held arrow goes on drawing, or turning the dial
+  that it was pressed on. If the focus moves to a button or another dial, its repeats do nothing there.
+
 ## Phones and small windows
 
 On a sideways phone, from 568 by 320 up, the bed has the "Will test" line, Undo and "Print test"

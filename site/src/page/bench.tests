@@ -1,5 +1,5 @@
 import test_tabs { BrowserTab, css, open_tab, role, wait }
-import ./helpers { draw, open_job, readings }
+import ./helpers { draw, hold, open_job, readings }
 import ../rules/faults { Faults }
 
 with test_tabs
@@ -56,13 +56,6 @@ test "a draft is kept while an earlier test is looked at" {
   expect tab.is_visible("north 2")
 }
 
-// Presses a key wherever the focus is, and lets it repeat before it's let go.
-fn hold(tab: BrowserTab, key: Str, repeats: Int) {
-  tab.key_down(key)
-  for _ in 0..repeats { tab.key_repeat(key) }
-  tab.key_up(key)
-}
-
 test "holding Enter on Draw another just opens the bed, and it takes a fresh press to print" {
   tab = open_barn()
   for button in ["Long wall", "Print test for 8", "Hairpin", "Test 1"] { tab.click(button) }
@@ -75,11 +68,18 @@ test "holding Enter on Draw another just opens the bed, and it takes a fresh pre
   expect tab.is_visible(role(:img, "Test 2, as it was printed"))
 }
 
-test "a held arrow goes on drawing" {
+test "a held arrow goes on drawing, turning the dial that it was pressed on, or changing tabs" {
   tab = open_barn()
   tab.focus(css("#bed"))
   hold(tab, "right", 4)
   expect tab.texts(css(".route")) == ["east 5"]
+  tab.focus("East–west slack")
+  hold(tab, "right", 3)
+  expect tab.texts(css(".size")) == ["4", "0"]
+
+  for button in ["Print test for 5", "Hairpin", "Print test for 8", "Test 1"] { tab.click(button) }
+  hold(tab, "right", 1)
+  expect tab.is_focused("New test")
 }
 
 test "Undo brings back a draft that a built-in shape replaced" {

@@ -87,6 +87,13 @@ pub view Drawing(
     if not is_kept { @draft = before } else if before != @draft { @history.record(before) }
   }
 
+  fn press(event: KeyEvent) {
+    key = @listener.press(event, commands) else return
+
+    // A held key goes on drawing, but only a fresh press may pay.
+    if key != :print or not event.repeat { run(key) }
+  }
+
   fn run(key: Key) {
     if @stroke is not none { return }
     (@hovered, @latest) = (none, none)
@@ -117,7 +124,7 @@ pub view Drawing(
     on.pointerup={end_stroke(event, true)}
     on.pointercancel={end_stroke(event, false)}
     on.pointerleave={@hovered = none}
-    on.keydown={if @listener.press(event, commands) is some(key) { run(key) }}
+    on.keydown={press(event)}
   />
   if site is some(ground) {
     thing = @obstacle.map(peg => ground.obstacles[peg])

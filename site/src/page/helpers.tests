@@ -28,6 +28,13 @@ pub fn draw(tab: BrowserTab, keys: Str) {
   for key in keys.split(' ') { tab.press_in(css("#bed"), key) }
 }
 
+// Presses a key wherever the focus is, and lets it repeat before it's let go.
+pub fn hold(tab: BrowserTab, key: Str, repeats: Int) {
+  tab.key_down(key)
+  for _ in 0..repeats { tab.key_repeat(key) }
+  tab.key_up(key)
+}
+
 // Draws walls with the arrow keys, and prints them.
 pub fn print_path(tab: BrowserTab, walls: [(Text, Int)]) {
   tab.click("New test")

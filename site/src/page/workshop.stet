@@ -5,6 +5,7 @@ import widgets/toasts
 import ./floor { Floor }
 import ./game
 import ./handover { Handover }
+import ./held_keys
 import ./help { Help }
 import ./words
 import ../rules/jobs { Job }
@@ -48,7 +49,7 @@ pub view Workshop(job: Job) {
   }
 
   <title>"{job.title} · The Crooked House Printer"</title>
-  <main class="workshop">
+  <main class="workshop" on.mount={held_keys.ignore_stray_repeats()}>
     <header id="top">
       <a class="button ghost" href="/"><Icon name={icons.arrow_left}/>"The lane"</a>
       <hgroup>
