@@ -1,5 +1,8 @@
 import test_tabs { BrowserTab, css, role, wait }
-import ./helpers { draw, open_job, print_path, readings }
+import ./helpers {
+  draw, folly_faults, open_job, open_tested_folly, print_path, readings, scroll_to_foot, scrolled,
+  swipe,
+}
 import ../rules/faults { Faults }
 
 with test_tabs
@@ -140,4 +143,27 @@ test "the advice and the button count a built-in shape's lead-in" {
   expect tab.is_disabled("Needs 10, and you have 9")
   draw(tab, "enter")
   expect tab.is_visible("9 of 36 left") and not tab.is_visible("Test 4")
+}
+
+test "a swipe up from a dial only scrolls, but a sideways drag or a tap turns it" {
+  set_time_limit(120s)
+  tab = open_tested_folly(390, 800)
+  for fault in folly_faults.present() { tab.type(fault.title, "{folly_faults.size(fault)}") }
+  dial = "North–south slack"
+  scroll_to_foot(tab, dial, 800)
+  (track, before) = (tab.bounding_box(dial), scrolled(tab))
+  middle = track.height / 2.0
+
+  swipe(tab, dial, 3.0, middle, 0.0, -120.0)
+  expect scrolled(tab) > before + 60.0
+  expect tab.value(dial) == "4" and advice(tab).ends_with("Go ahead!")
+  tab.reload()
+  expect tab.value(dial) == "4" and advice(tab).ends_with("Go ahead!")
+
+  scroll_to_foot(tab, dial, 800)
+  swipe(tab, dial, track.width * 0.64, middle, track.width * 0.36, 0.0)
+  expect tab.value(dial) == "6" and tab.texts(css(".size"))[1] == "6"
+  tab.finger_down(dial, 3.0, middle)
+  tab.finger_up()
+  expect tab.value(dial) == "0" and tab.texts(css(".size"))[1] == "0"
 }

@@ -1,19 +1,11 @@
 // How the floor is laid out on phones and in small windows.
 import test_tabs { BrowserTab, css, wait }
-import ./helpers { draw, is_on_screen, open_phone, scrolled, swipe }
+import ./helpers { draw, folly_faults, folly_path, is_on_screen, open_phone, scrolled, swipe }
 import ../pictures/bed { Frame }
 import ../pictures/sketch { Dot }
 import ../rules/faults { Faults }
 
 with test_tabs
-
-const folly_faults = Faults {
-  slack_across: 2,
-  slack_along: 4,
-  skew: 1,
-  slip_across: 1,
-  gearing: -1,
-}
 
 // Where a peg is, in pixels from the corner of the bed. The canvas has two pixels for each unit.
 fn peg_place(tab: BrowserTab, x: Int, y: Int) -> Dot {
@@ -75,7 +67,7 @@ fn crowded_bench() -> BrowserTab {
   tab = open_phone(:folly, folly_faults, 844, 390)
   draw(tab, "left enter")
   tab.tap("Draw another")
-  draw(tab, "down down left left up up up up up up right right right right right down down left")
+  draw(tab, folly_path)
   tab
 }
 

@@ -23,6 +23,25 @@ fn visit_job(tab: BrowserTab, job: Job, faults: Faults) -> BrowserTab {
   tab
 }
 
+pub const folly_faults = Faults {
+  slack_across: 2,
+  slack_along: 4,
+  skew: 1,
+  slip_across: 1,
+  gearing: -1,
+}
+
+// The keys for a path that tells all the folly's printers apart.
+pub const folly_path =
+  "down down left left up up up up up up right right right right right down down left"
+
+// The folly on a touch screen, after that path has been printed.
+pub fn open_tested_folly(width: Int, height: Int) -> BrowserTab {
+  tab = open_phone(:folly, folly_faults, width, height)
+  draw(tab, "{folly_path} enter")
+  tab
+}
+
 // Draws on the bed with the arrow keys, which are given as in "right right up".
 pub fn draw(tab: BrowserTab, keys: Str) {
   for key in keys.split(' ') { tab.press_in(css("#bed"), key) }
@@ -63,3 +82,9 @@ pub fn swipe(tab: BrowserTab, target: Str, x: F64, y: F64, right: F64, down: F64
 
 // How far down the page has been scrolled.
 pub fn scrolled(tab: BrowserTab) -> F64 { -tab.bounding_box(css("html")).y }
+
+// Scrolls the page until something is 10 pixels above the foot of a window of this height.
+pub fn scroll_to_foot(tab: BrowserTab, target: Str, height: Int) {
+  box = tab.bounding_box(target)
+  tab.scroll_by(css("html"), 0.0, box.y + box.height + 10.0 - F64(height))
+}
