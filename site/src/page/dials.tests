@@ -167,3 +167,65 @@ test "a swipe up from a dial only scrolls, but a sideways drag or a tap turns it
   tab.finger_up()
   expect tab.value(dial) == "0" and tab.texts(css(".size"))[1] == "0"
 }
+
+// Each is the way that a finger goes, as its corners in pixels from where it lands.
+const scrolling_swipes: List<List<(F64, F64)>> = [
+  [(0.0, -120.0)],
+  [(0.0, 90.0)],
+  [(60.0, -90.0)],
+  [(-80.0, -80.0)],
+  [(12.0, 0.0), (12.0, -120.0)],
+  [(0.0, -60.0), (-90.0, -60.0)],
+]
+
+test "no swipe that scrolls changes a dial, wherever on one it starts and however it wanders" {
+  set_time_limit(120s)
+  (width, height) = each((390, 800), (844, 390))
+  tab = open_tested_folly(width, height)
+  saved = tab.stored(:local, "crooked-house")
+  for dial in ["North–south slack", "Wrong gear"] {
+    for share in [0.05, 0.5, 0.95] {
+      for corners in scrolling_swipes {
+        scroll_to_foot(tab, dial, height - 100)
+        (track, before) = (tab.bounding_box(dial), scrolled(tab))
+        (x, y) = (track.x + track.width * share, track.y + track.height / 2.0)
+        tab.finger_down(dial, x - track.x, y - track.y)
+        for (right, down) in corners {
+          tab.finger_move(css("html"), x + right, y + down + scrolled(tab))
+        }
+
+        tab.finger_up()
+        expect scrolled(tab) != before
+        expect tab.value(dial) == "0" and tab.stored(:local, "crooked-house") == saved
+      }
+    }
+  }
+
+  // The keys and the mouse still work on a dial that a swipe has passed over.
+  tab.press_in("Wrong gear", "right")
+  tab.click("North–south slack")
+  expect tab.texts(css(".size")) == ["0", "3", "0", "0", "0", "+1"]
+}
+
+test "a second finger that lands on a dial while the page scrolls doesn't turn it" {
+  tab = open_tested_folly(390, 800)
+  scroll_to_foot(tab, "Wrong gear", 800)
+  swiped = css(".dial small", text: "Makes every square too long or too short.")
+  tab.finger_down(swiped, 20.0, 5.0)
+  tab.finger_move(swiped, 20.0, -60.0)
+  tab.finger_down("Wrong gear", 3.0, 12.0, finger: 2)
+  for finger in [2, 1] { tab.finger_up(finger: finger) }
+  expect tab.value("Wrong gear") == "0"
+}
+
+test "a dial follows a sideways drag before it's let go, and goes back if the touch is canceled" {
+  tab = open_tested_folly(390, 800)
+  dial = "East–west slack"
+  scroll_to_foot(tab, dial, 800)
+  track = tab.bounding_box(dial)
+  tab.finger_down(dial, 8.0, 12.0)
+  tab.finger_move(dial, track.width / 2.0, 16.0)
+  expect tab.texts(css(".size"))[0] == "3"
+  tab.cancel_touch()
+  expect tab.texts(css(".size"))[0] == "0" and tab.value(dial) == "0"
+}
