@@ -39,6 +39,8 @@ East–west slack, Skew". Seeing it costs nothing, and changes nothing in the sa
 
 - **Only a fresh press of a key pays for anything.** A held arrow goes on drawing, or turning the dial
   that it was pressed on. If the focus moves to a button or another dial, its repeats do nothing there.
+- **Scrolling never turns a dial.** A finger turns one by a tap, when it lifts, or by a sideways drag.
+  A touch that only stops the page gliding isn't a tap, and a drag that's interrupted is taken back.
 
 ## Phones and small windows
 

@@ -11,7 +11,7 @@
 }
 
 .name { display: flex; flex-wrap: wrap; align-items: center; gap: 0 0.35rem; }
-.dial input { width: 100%; min-width: 0; margin: 0; }
+.dial :global(input) { width: 100%; min-width: 0; margin: 0; }
 .dial small { grid-column: 1 / -1; }
 
 .size {

@@ -1,5 +1,6 @@
 // The diagnosis: a dial for each suspect, and advice on whether the tests bear it out.
 import ./game
+import ./slider { Slider }
 import ./words
 import ../rules/evidence { Doubt, Evidence }
 import ../rules/faults { Fault }
@@ -42,13 +43,12 @@ view Dial(fault: Fault, size: Int, is_settled: Bool, blamed: Int?, on.turn: Int)
         <span class="badge warning">"Not {words.signed(fault, wrong)}"</span>
       }
     </div>
-    <input
-      type="range"
+    <Slider
       aria-label={fault.title}
       min={fault.least}
       max={fault.most}
-      value={size}
-      on.input={on.turn(value)}
+      size={size}
+      on.turn={on.turn(value)}
     />
     <span class="size" aria-hidden="true">{words.signed(fault, size)}</span>
     <small class="muted">{words.effect(fault, size)}</small>

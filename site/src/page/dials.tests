@@ -173,7 +173,7 @@ const scrolling_swipes: List<List<(F64, F64)>> = [
   [(0.0, -120.0)],
   [(0.0, 90.0)],
   [(60.0, -90.0)],
-  [(-80.0, -80.0)],
+  [(-76.0, -80.0)],
   [(12.0, 0.0), (12.0, -120.0)],
   [(0.0, -60.0), (-90.0, -60.0)],
 ]
