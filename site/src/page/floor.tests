@@ -1,9 +1,17 @@
 // How the floor is laid out on phones and in small windows.
-import test_tabs { BrowserTab, css, wait }
-import ./helpers { draw, folly_faults, folly_path, is_on_screen, open_phone, scrolled, swipe }
+import test_tabs { BrowserTab, css, role, wait }
+import ./helpers {
+  draw, folly_faults, folly_path, is_on_screen, open_phone, print_path, scroll_to_foot, scrolled,
+  swipe,
+}
 import ../pictures/bed { Frame }
 import ../pictures/sketch { Dot }
-import ../rules/faults { Faults }
+import ../pictures/specimen
+import ../rules/evidence { Survey }
+import ../rules/faults { Fault, Faults }
+import ../rules/printer
+import ../rules/route { Peg }
+import ../rules/walls { Wall }
 
 with test_tabs
 
@@ -104,4 +112,99 @@ test "in any narrow window, either way up, Draw another shows the whole bed" {
       expect is_on_screen(tab, css("#bed"), width, height)
     }
   }
+}
+
+const picker = "Test in the picture"
+
+// The number of the test in the picture, which has to be what its name says.
+fn pictured(tab: BrowserTab) -> Text {
+  number = tab.value(picker)
+  expect tab.is_visible(role(:img, "Test {number}, as it was printed"))
+  number
+}
+
+const manor_faults = Faults {
+  slack_across: 1,
+  slack_along: 1,
+  skew: -2,
+  slip_across: 3,
+  gearing: -2,
+}
+
+fn manor_with_two_tests(width: Int, height: Int) -> BrowserTab {
+  tab = open_phone(:manor, manor_faults, width, height)
+  print_path(tab, [("right", 5), ("up", 5), ("left", 1), ("down", 1)])
+  print_path(tab, [("right", 1)])
+  tab
+}
+
+// Looks on the canvas where these walls' labels belong, and gives the words of each. One that's
+// painted green has a tick, and one that's missing has a question mark.
+fn labels_of(tab: BrowserTab, walls: List<Wall>) -> List<Text> {
+  survey = Survey { walls, flaws: printer.print(manor_faults, walls) }
+  marks = specimen.draw(Dot(400.0, 320.0), Peg { x: 3, y: 2 }, survey, none, 1.0).marks
+  scale = tab.bounding_box(css(".specimen")).width / 400.0
+  marks[marks.size - walls.size..].map(mark => {
+    :tag(words, center, height, _, _) = mark else panic("a wall has no label")
+    top = center.y - sketch.tag_size(words, height).y / 2.0 + 2.0
+    color = tab.color_at(css(".specimen"), center.x * scale, top * scale)
+    match (color.r, color.g, color.b) {
+      (180, 236, 192) => "{words} ✓"
+      (255, 227, 161) => words
+      else => "?"
+    }
+  })
+}
+
+test "at the dials, the picture names its test and can be switched to the one that the advice names" {
+  set_time_limit(120s)
+  (width, height) = each((390, 800), (844, 390))
+  tab = manor_with_two_tests(width, height)
+  for dial in ["Skew", "Wrong gear"] { tab.type(dial, "-2") }
+  scroll_to_foot(tab, "Wrong gear", height)
+  dial = tab.bounding_box("Wrong gear")
+  expect labels_of(tab, [Wall(:east, 1)]) == ["A: 2 short ✓"]
+  expect tab.has_text(css(".advice"), "The dials don’t explain test 1 yet.")
+  expect pictured(tab) == "2" and is_on_screen(tab, picker, width, height)
+
+  tab.type(picker, "Test 1")
+  spiral: List<Wall> = [Wall(:east, 5), Wall(:north, 5), Wall(:west, 1), Wall(:south, 1)]
+  expect pictured(tab) == "1" and labels_of(tab, spiral)[0] == "A: 13 short"
+  expect tab.bounding_box("Wrong gear") == dial
+
+  for fault in manor_faults.present() { tab.type(fault.title, "{manor_faults.size(fault)}") }
+  expect pictured(tab) == "1" and labels_of(tab, spiral).count(it => it.ends_with("✓")) == 4
+  expect tab.is_visible("27 of 40 left")
+}
+
+test "switching the picture at the dials leaves the path on the bed" {
+  tab = manor_with_two_tests(390, 800)
+  tab.tap("New test")
+  draw(tab, "up up")
+  scroll_to_foot(tab, "Wrong gear", 800)
+  tab.type(picker, "Test 1")
+  expect pictured(tab) == "1" and is_on_screen(tab, "Wrong gear", 390, 800)
+  tab.tap("New test")
+  expect tab.texts(css(".route")) == ["north 2"] and tab.is_visible("27 of 40 left")
+}
+
+// The name of the chosen tab, if all of it can be seen in the row.
+fn tab_in_sight(tab: BrowserTab) -> Text? {
+  chosen = css("[role=tab][aria-selected=true]")
+  (row, box) = (tab.bounding_box(css("[role=tablist]")), tab.bounding_box(chosen))
+  if row.x <= box.x <= row.x + row.width - box.width { tab.texts(chosen)[0] } else { none }
+}
+
+test "after eight tests, the last one's tab can be seen, and after a reload too" {
+  set_time_limit(120s)
+  tab = open_phone(:manor, manor_faults, 390, 800)
+  draw(tab, "right enter")
+  for _ in 1..8 {
+    tab.tap("Draw another")
+    draw(tab, "right enter")
+  }
+
+  expect tab_in_sight(tab) == "Test 8"
+  tab.reload()
+  expect tab_in_sight(tab) == "Test 8"
 }
