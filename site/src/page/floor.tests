@@ -1,4 +1,6 @@
 // How the floor is laid out on phones and in small windows.
+import json
+import random
 import test_tabs { BrowserTab, css, role, wait }
 import ./helpers {
   draw, folly_faults, folly_path, is_on_screen, open_phone, print_path, scroll_to_foot, scrolled,
@@ -10,7 +12,8 @@ import ../pictures/specimen
 import ../rules/evidence { Survey }
 import ../rules/faults { Fault, Faults }
 import ../rules/printer
-import ../rules/route { Peg }
+import ../rules/route { Peg, Route }
+import ../rules/visit { Visit }
 import ../rules/walls { Wall }
 
 with test_tabs
@@ -207,4 +210,59 @@ test "after eight tests, the last one's tab can be seen, and after a reload too"
   expect tab_in_sight(tab) == "Test 8"
   tab.reload()
   expect tab_in_sight(tab) == "Test 8"
+}
+
+type Step = open_test | open_bed | switch_picture | turn_dial | print | turn_phone | reload
+
+test "whatever is done on a phone, the dials have the right test beside them, named, and its tab is in sight" {
+  set_time_limit(120s)
+  var played = Visit(:manor, manor_faults)
+  for _ in 0..9 { _ = played.buy_test(Route.centered([Wall(:north, 1)])) }
+  tab = open_phone(:manor, manor_faults, 390, 800)
+  tab.store(:local, "crooked-house", json.fill(`{"visits": [["manor", ?]]}`, played))
+  tab.reload()
+
+  var dice = random.new(each(1, 2, 3))
+  var width = 390, height = 800, count = 9, number = 9, is_drawing = false
+  for _ in 0..4 {
+    var steps: List<Step> = Step.all
+    dice.shuffle(edit steps)
+    for step in steps {
+      other = 1 + dice.below(count)
+      match step {
+        :open_test => {
+          tab.tap(role(:tab, "Test {other}"))
+          (number, is_drawing) = (other, false)
+        }
+        :open_bed => {
+          tab.tap("New test")
+          if not is_drawing { (number, is_drawing) = (count, true) }
+        }
+        :switch_picture => {
+          dial = tab.bounding_box("Wrong gear")
+          tab.type(picker, "Test {other}")
+          expect tab.bounding_box("Wrong gear") == dial
+          number = other
+        }
+        :turn_dial => tab.type("Skew", "{dice.below(5) - 2}")
+        :print => {
+          print_path(tab, [("right", 1)])
+          (count, number, is_drawing) = (count + 1, count + 1, false)
+        }
+        :turn_phone => {
+          (width, height) = (height, width)
+          resize(tab, width, height)
+        }
+        :reload => {
+          tab.reload()
+          (number, is_drawing) = (count, false)
+        }
+      }
+
+      expect tab_in_sight(tab) == if is_drawing { "New test" } else { "Test {number}" }
+      scroll_to_foot(tab, "Wrong gear", height)
+      expect pictured(tab) == "{number}" and is_on_screen(tab, picker, width, height)
+      expect tab.is_visible("{40 - count} of 40 left")
+    }
+  }
 }
