@@ -50,8 +50,12 @@ at least 20 pixels apart. Any sideways window from 560 wide is laid out that way
 over 960 wide and over 560 tall.
 
 On a phone, or in any window up to 960 wide, the printed test stays in view while a dial is turned.
-It's above the dials if the window is upright, and beside them if it's sideways. While "New test" is
-open, the latest test is shown there.
+It's above the dials if the window is upright, and beside them if it's sideways.
+
+That picture has its test's name, which is a list that switches it to any other test. Turning a dial
+never does. If a test's tab is open, the tab changes too. If "New test" is open, the picture starts
+at the latest test, and switching it leaves the bed as it is. The row of tabs keeps the chosen one in
+sight.
 
 ## Call-outs
 

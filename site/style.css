@@ -41,7 +41,7 @@ body { background: none; }
 .drawable:focus-visible { outline: 3px solid #fab82a; outline-offset: -3px; }
 
 /* The line goes right under the bed. It has room for its longest text, so nothing moves as it changes. */
-.bench :is([role=tablist], .bed, .will-test) { order: -1; }
+.bench :is([role=tablist], .drawable, .exhibit, .will-test) { order: -1; }
 .will-test { display: grid; margin: 0; font-weight: 600; }
 .will-test span { grid-area: 1 / 1; }
 .drawable ~ .will-test { padding: 0.6rem 1rem 0; }
@@ -101,26 +101,47 @@ body { background: none; }
   .floor .bed { border-radius: 12px; }
   .drawable { max-width: calc((100svh - 1rem) * 1.25); margin-inline: auto; }
   .bench :is(.toolbar, .site-note, .will-test) { padding-inline: 0; }
-  .specimen { position: sticky; top: 0; z-index: 5; object-fit: contain; background: #15395b; }
+
+  /* The picture's name goes below it, or beside it if there's room. */
+  .exhibit {
+    position: sticky;
+    top: 0;
+    z-index: 5;
+    display: flex;
+    flex-wrap: wrap;
+    align-items: center;
+    justify-content: center;
+    border-radius: 12px;
+    background: #15395b;
+  }
+
+  .specimen { width: auto; max-width: 100%; }
+  .exhibit select { width: auto; min-height: 0; height: 2.25rem; margin: 0.25rem; padding-block: 0; font-weight: 600; }
 }
 
 @media (max-width: 60rem) and (orientation: portrait) {
   .specimen { max-height: 50svh; }
-  .specimen + aside { margin-top: 1rem; }
+  .exhibit + aside { margin-top: 1rem; }
 
-  /* The picture is at most four fifths as tall as it's wide, and the focus has to stop below it. */
-  .bench:has(.specimen) .toolbar *, .floor:has(.specimen) :is(aside, .tape) * { scroll-margin-top: min(80vw, 50svh + 0.5rem); }
+  /* The picture is at most four fifths as tall as it's wide, and the focus has to stop below its name. */
+  .bench:has(.specimen) .toolbar *, .floor:has(.specimen) :is(aside, .tape) * { scroll-margin-top: calc(min(80vw, 50svh) + 3.25rem); }
 }
 
 /* Sideways there's no room above the dials, so all that follows the picture goes beside it. */
 @media (max-width: 60rem) and (orientation: landscape) {
   .floor { display: grid; grid-template: none / minmax(0, 1fr) minmax(18rem, 1fr); align-items: start; }
-  :is(.floor, .bench, .bench [role=tabpanel]) > * { grid-column: 1 / -1; }
+  :where(.floor, .bench, .bench [role=tabpanel]) > * { grid-column: 1 / -1; }
 
   /* Its rows are those of the blank line, the legend, the shapes, the dials and the tape measure. */
-  .floor .bed.specimen { grid-area: span 5 / 1; max-height: 100svh; }
+  .exhibit { grid-area: span 5 / 1; }
+  .specimen { max-height: calc(100svh - 2.75rem); }
   .bench:has(.specimen) :is(.toolbar, .will-test), .floor:has(.specimen) :is(.kit, aside, .tape) { grid-column: 2; }
   .floor :is(.kit, aside, .tape) { order: 1; }
+
+  /* The whole picture has to come into view before the first dial does. That's 12.5rem below the
+     shapes, so they take up the rest of the picture's height, less the legend's if it's there. */
+  .floor:has(.specimen) .kit { align-content: center; min-height: calc(min(100svh, 40vw + 2.75rem) - 12.5rem - var(--legend, 0rem)); }
+  .bench:has(.specimen) { --legend: 3.5rem; }
 }
 
 /* On a sideways phone the bed's buttons go beside it, where a thumb can also scroll. The bed is 1.25

@@ -85,7 +85,7 @@ fn narrow_manor(width: Int, height: Int) -> BrowserTab {
 }
 
 fn is_focus_in_view(tab: BrowserTab) -> Bool {
-  (focused, picture) = (tab.bounding_box(css(":focus")), tab.bounding_box(css(".specimen")))
+  (focused, picture) = (tab.bounding_box(css(":focus")), tab.bounding_box(css(".exhibit")))
   focused.y >= picture.y + picture.height
 }
 
@@ -118,7 +118,7 @@ test "no control that the keys reach is hidden behind the test's picture" {
 fn shows_with_picture(tab: BrowserTab, target: Str, height: F64) -> Bool {
   before = tab.bounding_box(target)
   tab.scroll_by(css("html"), 0.0, before.y + before.height + 10.0 - height)
-  (box, picture) = (tab.bounding_box(target), tab.bounding_box(css(".specimen")))
+  (box, picture) = (tab.bounding_box(target), tab.bounding_box(css(".exhibit")))
   not box.overlaps(picture) and [box, picture].all(it => 0.0 <= it.y <= height - it.height)
 }
 

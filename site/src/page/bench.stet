@@ -1,4 +1,5 @@
 // Where tests are drawn, paid for and printed. Each printed test has a tab, and so has the draft.
+import browser
 import icons { Icon }
 import extra/undo
 import widgets/tabs
@@ -49,6 +50,10 @@ pub view Bench(
   var layout = Layout.of_window()
   var chosen: Tab = if visit.tests.is_empty() { :draft } else { :printed(visit.tests.size - 1) }
 
+  // The test that's pictured at the dials while the bed is open, if it isn't simply the latest.
+  var picked: Size? = none
+  var row: HTMLElement? = none
+
   live site = visit.job.site()
   live all_tabs = List.filled_by(visit.tests.size, i => Tab.printed(i)) + [Tab.draft]
 
@@ -59,6 +64,16 @@ pub view Bench(
     loop {
       await Window.wait_for(["resize"])
       @layout = Layout.of_window()
+    }
+  }
+
+  task keep_tab_in_sight {
+    restart on @shown, @all_tabs, @row
+
+    loop {
+      await next_draw()
+      if @row is some(row) { reveal_chosen_tab(row) }
+      await Window.wait_for(["resize"])
     }
   }
 
@@ -90,8 +105,13 @@ pub view Bench(
   }
 
   fn show(tab: Tab) {
-    // Sideways, the bed and its buttons need the whole height of the window.
-    if @layout.is_sideways and tab == :draft and @shown != :draft { Window.scroll_to("bed") }
+    if tab == :draft and @shown != :draft {
+      @picked = none
+
+      // Sideways, the bed and its buttons need the whole height of the window.
+      if @layout.is_sideways { Window.scroll_to("bed") }
+    }
+
     @chosen = tab
   }
 
@@ -102,6 +122,7 @@ pub view Bench(
       items={@all_tabs}
       selected={@shown}
       on.select={show(value)}
+      on.mount={@row = element}
     >
       view label(tab) {
         match tab {
@@ -130,7 +151,8 @@ pub view Bench(
             surveys={surveys}
             index={i}
             printed={@printed}
-            size={@layout.specimen}
+            layout={@layout}
+            on.pick={show(:printed(value))}
           />
           <div class="toolbar">
             <p class="legend muted">
@@ -164,34 +186,60 @@ pub view Bench(
     </div>
   </section>
 
-  // Down at the dials the tabs are out of reach, so the latest test is shown without being picked.
+  // Down at the dials the tabs are out of reach, so a test is shown there without one.
   if @layout.is_narrow and @shown == :draft and not surveys.is_empty() {
     <Specimen
       visit={visit}
       surveys={surveys}
-      index={surveys.size - 1}
+      index={min(@picked else surveys.size, surveys.size - 1)}
       printed={@printed}
-      size={@layout.specimen}
+      layout={@layout}
+      on.pick={@picked = value}
     />
   }
 }
 
-view Specimen(visit: Visit, surveys: List<Survey>, index: Size, printed: F64, size: Dot) {
+// Scrolls the row alone, since the player may be down at the dials. It leaves a little of the next
+// tab showing, as a sign that there are more.
+fn reveal_chosen_tab(row: HTMLElement) {
+  tab = row.query_selector("[aria-selected=true]") else return
+  (outer, inner) = (row.get_bounding_client_rect(), tab.get_bounding_client_rect())
+  peek = 40.0
+  row.scroll_left += max(inner.right + peek - outer.right, 0.0) - max(outer.left + peek - inner.left, 0.0)
+}
+
+// In a narrow window the picture leaves the tabs behind, so it has a name of its own, which can be
+// switched to another test's.
+view Specimen(
+  visit: Visit,
+  surveys: List<Survey>,
+  index: Size,
+  printed: F64,
+  layout: Layout,
+  on.pick: Size,
+) {
   live done = if index == surveys.size - 1 { printed } else { 1.0 }
 
-  <Picture
-    class="bed specimen"
-    sketch={specimen.draw(
-      size,
-      visit.tests[index].start,
-      surveys[index],
-      visit.dials,
-      @done,
-      site: visit.job.site(),
-    )}
-    role="img"
-    aria-label="Test {index + 1}, as it was printed"
-  />
+  <div class="exhibit">
+    <Picture
+      class="bed specimen"
+      sketch={specimen.draw(
+        layout.specimen,
+        visit.tests[index].start,
+        surveys[index],
+        visit.dials,
+        @done,
+        site: visit.job.site(),
+      )}
+      role="img"
+      aria-label="Test {index + 1}, as it was printed"
+    />
+    if layout.is_narrow {
+      <select aria-label="Test in the picture" value={index + 1} on.change={on.pick(value - 1)}>
+        for number in 1..=surveys.size { <option value={number}>"Test {number}"</option> }
+      </select>
+    }
+  </div>
 }
 
 view PrintButton(visit: Visit, draft: Route?, on.print) {
