@@ -3,8 +3,8 @@ import json
 import random
 import test_tabs { BrowserTab, css, role, wait }
 import ./helpers {
-  draw, folly_faults, folly_path, is_on_screen, open_phone, print_path, scroll_to_foot, scrolled,
-  swipe,
+  draw, folly_faults, folly_path, is_on_screen, open_phone, open_tested_folly, print_path,
+  scroll_to_foot, scrolled, swipe,
 }
 import ../pictures/bed { Frame }
 import ../pictures/sketch { Dot }
@@ -18,14 +18,17 @@ import ../rules/walls { Wall }
 
 with test_tabs
 
-// Where a peg is, in pixels from the corner of the bed. The canvas has two pixels for each unit.
-fn peg_place(tab: BrowserTab, x: Int, y: Int) -> Dot {
-  [width, height] = ["width", "height"].map(side => {
-    (tab.attribute(css("#bed"), side)?.to_float() else panic("the bed has no size")) / 2.0
-  }) else panic("there are two sides")
+// The size of the sketch on a canvas, which has two pixels for each unit.
+fn units(tab: BrowserTab, canvas: Str) -> Dot {
+  width = tab.attribute(canvas, "width")?.to_float() else panic("it has no width")
+  height = tab.attribute(canvas, "height")?.to_float() else panic("it has no height")
+  Dot(width, height) / 2.0
+}
 
-  Frame.whole_bed(Dot(width, height)).dot(Dot(F64(x), F64(y)))
-    * (tab.bounding_box(css("#bed")).width / width)
+// Where a peg is, in pixels from the corner of the bed.
+fn peg_place(tab: BrowserTab, x: Int, y: Int) -> Dot {
+  size = units(tab, css("#bed"))
+  Frame.whole_bed(size).dot(Dot(F64(x), F64(y))) * (tab.bounding_box(css("#bed")).width / size.x)
 }
 
 fn drag_through(tab: BrowserTab, pegs: [(Int, Int)]) {
@@ -264,5 +267,37 @@ test "whatever is done on a phone, the dials have the right test beside them, na
       expect pictured(tab) == "{number}" and is_on_screen(tab, picker, width, height)
       expect tab.is_visible("{40 - count} of 40 left")
     }
+  }
+}
+
+// Whether the target and the whole picture, with its name, are on the screen and clear of each
+// other.
+fn shows_with_picture(tab: BrowserTab, target: Str, width: Int, height: Int) -> Bool {
+  [target, css(".specimen"), picker].all(it => is_on_screen(tab, it, width, height))
+    and not tab.bounding_box(target).overlaps(tab.bounding_box(css(".exhibit")))
+}
+
+// Whether the picture is at least half as wide or half as tall as the window, and isn't squashed.
+fn is_large_enough(tab: BrowserTab, width: Int, height: Int) -> Bool {
+  (box, drawn) = (tab.bounding_box(css(".specimen")), units(tab, css(".specimen")))
+  (box.width * 2.0 >= F64(width) or box.height * 2.0 >= F64(height))
+    and (box.width * drawn.y / drawn.x - box.height).abs() < 1.0
+}
+
+test "in a small window, each dial is turned beside a picture that's large enough to read" {
+  set_time_limit(120s)
+  (width, height) = each((412, 400), (320, 256))
+  tab = open_tested_folly(width, height)
+  for fault in Fault.all {
+    scroll_to_foot(tab, fault.title, height)
+    tab.finger_down(fault.title, tab.bounding_box(fault.title).width - 3.0, 12.0)
+    tab.finger_up()
+    expect tab.value(fault.title) == "{fault.most}" and is_large_enough(tab, width, height)
+    expect shows_with_picture(tab, fault.title, width, height)
+  }
+
+  for target in [css(".advice"), "Print the cottage", css(".tape td", text: "1F")] {
+    scroll_to_foot(tab, target, height)
+    expect shows_with_picture(tab, target, width, height)
   }
 }
