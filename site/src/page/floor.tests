@@ -3,7 +3,7 @@ import json
 import random
 import test_tabs { BrowserTab, css, role, wait }
 import ./helpers {
-  draw, folly_faults, folly_path, is_on_screen, open_phone, open_tested_folly, print_path,
+  draw, folly_faults, folly_path, is_on_screen, open_job, open_phone, open_tested_folly, print_path,
   scroll_to_foot, scrolled, swipe,
 }
 import ../pictures/bed { Frame }
@@ -11,6 +11,7 @@ import ../pictures/sketch { Dot }
 import ../pictures/specimen
 import ../rules/evidence { Survey }
 import ../rules/faults { Fault, Faults }
+import ../rules/jobs { Job }
 import ../rules/printer
 import ../rules/route { Peg, Route }
 import ../rules/visit { Visit }
@@ -299,5 +300,28 @@ test "in a small window, each dial is turned beside a picture that's large enoug
   for target in [css(".advice"), "Print the cottage", css(".tape td", text: "1F")] {
     scroll_to_foot(tab, target, height)
     expect shows_with_picture(tab, target, width, height)
+  }
+}
+
+test "in any window from 320 by 256 to 960 wide, a large enough picture is in view with the dials" {
+  set_time_limit(120s)
+
+  // The barn has the fewest shapes, so its dials are the nearest to the top of the picture.
+  (job, faults) =
+    each((Job.folly, folly_faults), (Job.barn, Faults { slack_across: 3, slip_across: 2 }))
+
+  tab = if job == :folly { open_phone(job, faults, 390, 800) } else { open_job(job, faults) }
+  draw(tab, "left enter")
+  if each(false, true) { tab.click("Draw another") }
+  dials = job.suspect_list()
+  for width in [320, 412, 559, 560, 671, 672, 800, 960] {
+    for height in [256, 350, 419, width - 1, width, 1100] {
+      resize(tab, width, height)
+      expect is_large_enough(tab, width, height) and not tab.overflows_horizontally(css("html"))
+      for dial in [dials[0], dials[dials.size - 1]] {
+        scroll_to_foot(tab, dial.title, height)
+        expect shows_with_picture(tab, dial.title, width, height)
+      }
+    }
   }
 }
