@@ -49,8 +49,9 @@ beside it, where a thumb can also scroll. Opening the bed brings them all into v
 at least 20 pixels apart. Any sideways window from 560 wide is laid out that way, unless it's both
 over 960 wide and over 560 tall.
 
-On a phone, or in any window up to 960 wide, the printed test stays in view while a dial is turned.
-It's above the dials if the window is upright, and beside them if it's sideways.
+In any window from 320 by 256 up to 960 wide, the whole printed test stays in view while a dial is
+turned, and is at least half as wide or half as tall as the window. It's beside the dials in a
+sideways window that has room for both, and otherwise above them.
 
 That picture has its test's name, which is a list that switches it to any other test. Turning a dial
 never does. If a test's tab is open, the tab changes too. If "New test" is open, the picture starts

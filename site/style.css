@@ -115,21 +115,27 @@ body { background: none; }
     background: #15395b;
   }
 
-  .specimen { width: auto; max-width: 100%; }
+  .specimen { width: auto; max-width: 100%; max-height: 50svh; }
   .exhibit select { width: auto; min-height: 0; height: 2.25rem; margin: 0.25rem; padding-block: 0; font-weight: 600; }
-}
-
-@media (max-width: 60rem) and (orientation: portrait) {
-  .specimen { max-height: 50svh; }
   .exhibit + aside { margin-top: 1rem; }
 
   /* The picture is at most four fifths as tall as it's wide, and the focus has to stop below its name. */
-  .bench:has(.specimen) .toolbar *, .floor:has(.specimen) :is(aside, .tape) * { scroll-margin-top: calc(min(80vw, 50svh) + 3.25rem); }
+  .floor { --covered: calc(min(80vw, 50svh) + 3.25rem); }
+  .bench:has(.specimen) .toolbar *, .floor:has(.specimen) :is(aside, .tape) * { scroll-margin-top: var(--covered); }
 }
 
-/* Sideways there's no room above the dials, so all that follows the picture goes beside it. */
-@media (max-width: 60rem) and (orientation: landscape) {
-  .floor { display: grid; grid-template: none / minmax(0, 1fr) minmax(18rem, 1fr); align-items: start; }
+/* Sideways, all that follows the picture goes beside it. That's only where the dials' 18rem leave
+   room for a picture that's half the window's width or half its height. */
+@media (min-width: 42rem) and (max-width: 60rem) and (orientation: landscape),
+  (min-width: 35rem) and (max-width: 60rem) and (min-aspect-ratio: 8/5) {
+  .floor {
+    --covered: 0rem;
+    display: grid;
+    grid-template: none / minmax(min(50vw, 63svh), 1fr) minmax(18rem, 1fr);
+    align-items: start;
+  }
+
+  .exhibit + aside { margin-top: 0; }
   :where(.floor, .bench, .bench [role=tabpanel]) > * { grid-column: 1 / -1; }
 
   /* Its rows are those of the blank line, the legend, the shapes, the dials and the tape measure. */
