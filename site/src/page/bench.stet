@@ -48,11 +48,11 @@ pub view Bench(
   edit printed: F64,
 ) {
   var layout = Layout.of_window()
+  var tab_row: HTMLElement? = none
   var chosen: Tab = if visit.tests.is_empty() { :draft } else { :printed(visit.tests.size - 1) }
 
   // The test that's pictured at the dials while the bed is open, if it isn't simply the latest.
   var picked: Size? = none
-  var row: HTMLElement? = none
 
   live site = visit.job.site()
   live all_tabs = List.filled_by(visit.tests.size, i => Tab.printed(i)) + [Tab.draft]
@@ -68,11 +68,11 @@ pub view Bench(
   }
 
   task keep_tab_in_sight {
-    restart on @shown, @all_tabs, @row
+    restart on @shown, @all_tabs, @tab_row
 
     loop {
       await next_draw()
-      if @row is some(row) { reveal_chosen_tab(row) }
+      if @tab_row is some(row) { reveal_chosen_tab(row) }
       await Window.wait_for(["resize"])
     }
   }
@@ -122,7 +122,7 @@ pub view Bench(
       items={@all_tabs}
       selected={@shown}
       on.select={show(value)}
-      on.mount={@row = element}
+      on.mount={@tab_row = element}
     >
       view label(tab) {
         match tab {
@@ -186,7 +186,8 @@ pub view Bench(
     </div>
   </section>
 
-  // Down at the dials the tabs are out of reach, so a test is shown there without one.
+  // The dials need a test beside them even while the bed is open. A new printer may have taken away
+  // the one that was picked.
   if @layout.is_narrow and @shown == :draft and not surveys.is_empty() {
     <Specimen
       visit={visit}
@@ -205,7 +206,8 @@ fn reveal_chosen_tab(row: HTMLElement) {
   tab = row.query_selector("[aria-selected=true]") else return
   (outer, inner) = (row.get_bounding_client_rect(), tab.get_bounding_client_rect())
   peek = 40.0
-  row.scroll_left += max(inner.right + peek - outer.right, 0.0) - max(outer.left + peek - inner.left, 0.0)
+  row.scroll_left += max(inner.right + peek - outer.right, 0.0)
+    - max(outer.left + peek - inner.left, 0.0)
 }
 
 // In a narrow window the picture leaves the tabs behind, so it has a name of its own, which can be

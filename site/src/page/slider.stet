@@ -21,7 +21,11 @@ pub view Slider(size: Int, on.turn: Int, ...input) {
 
   fn press(event: PointerEvent) {
     is_finger = event.touch or event.pen
-    @finger = if is_finger { Finger { stage: :resting, x: event.x, y: event.y, found: size } } else { none }
+    @finger = if is_finger {
+      Finger { stage: :resting, x: event.x, y: event.y, found: size }
+    } else {
+      none
+    }
   }
 
   // A touch can't be canceled while the page glides, and has no press while another one scrolls.
