@@ -23,8 +23,8 @@ It's written in Stet, whose pages are experimental. It has been tried only in Ch
 
 ## What a path will test
 
-A line under the bed names the dials that printing the path will mark "Tested", such as "Will test:
-East–west slack, Skew". Seeing it costs nothing, and changes nothing in the saved game.
+A line under or beside the bed names the dials that printing the path will mark "Tested", such as
+"Will test: East–west slack, Skew". Seeing it costs nothing, and changes nothing in the saved game.
 
 - **It names a dial only if that's sure,** whichever printer you have of those that fit your tests so
   far. So it gives nothing away, and a lucky print may mark more dials than it named.
@@ -90,6 +90,9 @@ decides what you can draw. They're all open from the start, and the manor leads 
 - A saved game isn't protected. Anyone can read its faults, or write in a path that's off the bed, or
   99 stars. If it isn't JSON, the game starts afresh without a word, and keeps the old text as
   `crooked-house.unread`.
+- On a touch screen 320 wide, a straight cottage's verdict is cut off at the right.
+- After "New printer", a test printed in another window can switch this one from the bed to that test.
+- In a short window over 960 wide, the picture can scroll away from the lowest dials.
 
 ## The faults
 
@@ -181,8 +184,12 @@ These are only tested:
 - That the page's text gives away nothing about a fault that no test has paid for.
 - That seeing what a path will test costs nothing, and leaves the saved game as it was.
 - That damage to one job in a saved game loses nothing else.
+- That no held key pays, and that neither a swipe nor a key held from elsewhere turns a dial. A touch
+  that stops a gliding page was only tried by hand, since a test's page doesn't glide.
+- That the bed, and the printed test with its name, fit the windows described above. The tests try a
+  spread of sizes, with emulated touch and no real phone.
 - All else that the page shows and does: the pictures, the table, drawing by mouse, touch and keys,
-  reloading, two windows at once, storage that's full or damaged, and a phone's screen.
+  reloading, two windows at once, and storage that's full or damaged.
 
 These are checked as it runs: a saved job is read only if its faults are allowed, its charges add up
 and its tests keep to its site's rules. Otherwise that job gets a new printer, and the stars and the
@@ -199,4 +206,6 @@ proved.
 
 The page uses Stet's look, icons, tabs, dialogs, toasts, shortcuts, extra/undo and extra/data_table.
 It leaves out extra/zoomable, since a drag on the bed has to draw and a printed test frames itself.
-It has no tooltips, since each dial's meaning is needed all the time, and on a phone.
+It has no tooltips, since each dial's meaning is needed all the time, and on a phone. The dials are
+the browser's sliders, and the picture's name is its list: widgets/range_slider has two thumbs,
+extra/gestures takes a finger away from scrolling, and widgets/menus is for options that need markup.
