@@ -1,6 +1,8 @@
+import json
 import test_tabs { BrowserTab, css, open_tab, role, wait }
 import ./page/helpers { draw, open_job }
 import ./rules/faults { Fault, Faults }
+import ./rules/jobs { Job }
 
 with test_tabs
 
@@ -72,6 +74,14 @@ test "once every job is done, the printer on the first screen runs true" {
   expect tab.has_text(css(".pitch"), "Every job’s faults are drawn afresh each time.")
   expect tab.is_visible("Go to Pippin Orchard")
   expect tab.count(css(".job .earned")) == 11
+}
+
+test "with a star at every job, the first screen points to none" {
+  tab = open_tab("/")
+  tab.store(:local, "crooked-house", json.fill(`{"best": ?}`, Job.all.map(job => (job, 1))))
+  expect tab.texts(css(".lane header p"))
+    == ["6 of 6 cottages stand straight", "9 of 9 cottages stand straight"]
+  expect not tab.has_text(css("body"), "Go to")
 }
 
 // The manor in a narrow window, where the test's picture stays at the top as the page scrolls.

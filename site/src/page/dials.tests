@@ -32,6 +32,17 @@ test "the advice leads from the first test to a full diagnosis" {
   expect advice(tab).ends_with("Go ahead!")
 }
 
+test "one square at the manor measures only the gear, and the advice counts the printers left" {
+  faults = Faults { slack_across: 1, slack_along: 1, skew: -2, slip_across: 3, gearing: -2 }
+  tab = open_job(:manor, faults)
+  draw(tab, "right enter")
+  expect readings(tab) == ["2 short"] and measured(tab) == ["Wrong gear"]
+  tab.type("Wrong gear", "-2")
+  expect advice(tab)
+    == "The dials explain your tests, but 1,620 printers would lay the same walls. "
+      + "East–west slack is still open, and the hairpin shows it up."
+}
+
 test "each dial says what it claims, and keeps its setting after a reload" {
   tab = open_job(:mill, Faults { slack_across: 1, skew: 1, gearing: 1 })
   tab.type("North–south slack", "1")

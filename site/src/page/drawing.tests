@@ -114,3 +114,22 @@ test "a drag can be led round an obstacle, but a shaky click doesn't go round by
   tab.pointer_up()
   expect drawn(tab) == "east 3, south 2, east 2" and warnings(tab) == []
 }
+
+test "a right click draws nothing, and a path that's deleted comes back without its warning" {
+  tab = open_job(:meadow, Faults { slack_along: 4, slip_along: 2 })
+  draw(tab, "right up up")
+  expect drawn(tab) == "east 1, north 1"
+  expect warnings(tab) == ["Something is in the way: a haystack."]
+  tab.right_click(css("#bed"))
+  expect drawn(tab) == "east 1, north 1"
+  draw(tab, "delete")
+  expect drawn(tab) == "Nothing drawn"
+  draw(tab, "backspace")
+  expect drawn(tab) == "east 1, north 1" and warnings(tab) == [] and tab.is_visible("34 of 34 left")
+}
+
+test "an obstacle right beside the stake leaves nothing to print" {
+  tab = open_job(:quarry, Faults { slip_across: 2, gearing: -1 })
+  draw(tab, "up")
+  expect warnings(tab) == ["Something is in the way: a rock."] and tab.is_disabled("Print test")
+}

@@ -123,6 +123,33 @@ test "in any narrow window, either way up, Draw another shows the whole bed" {
 
 const picker = "Test in the picture"
 
+test "as the window is resized, the line and the picture move, and the path stays" {
+  set_time_limit(120s)
+  tab = open_job(:barn, Faults { slack_across: 3, slip_across: 2 })
+  draw(tab, "right enter")
+  tab.click("Draw another")
+  draw(tab, "right up left")
+  for (width, height, is_beside) in [
+    (560, 320, true), (701, 700, true), (960, 800, true), (961, 560, true),
+    (559, 320, false), (700, 700, false), (961, 561, false), (961, 800, false),
+  ] {
+    resize(tab, width, height)
+    (bed, line) = (tab.bounding_box(css("#bed")), tab.bounding_box(css(".will-test")))
+    expect (line.x >= bed.x + bed.width) == is_beside
+    expect (line.y >= bed.y + bed.height) == not is_beside
+
+    pictures = Int(width <= 960)
+    expect tab.count(role(:img, "Test 1, as it was printed")) == pictures
+    expect tab.count(picker) == pictures and tab.texts(css(".route")) == ["east 1, north 1, west 1"]
+  }
+
+  tab.click(role(:tab, "Test 1"))
+  for width in [960, 961] {
+    resize(tab, width, 800)
+    expect tab.is_visible(picker) == (width == 960)
+  }
+}
+
 // The number of the test in the picture, which has to be what its name says.
 fn pictured(tab: BrowserTab) -> Text {
   number = tab.value(picker)

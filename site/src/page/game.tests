@@ -1,6 +1,6 @@
 import json
 import test_tabs { BrowserTab, css, open_blank_tab, open_tab, role }
-import ./helpers { draw, open_job }
+import ./helpers { draw, open_job, readings }
 import ../rules/faults { Faults }
 import ../rules/route { Peg }
 import ../rules/shapes { Shape }
@@ -191,4 +191,23 @@ test "a game from before the call-outs opens whole, and the barn plays as it did
   tab.click(css("#bed"))
   draw(tab, "down down down down down")
   expect tab.is_visible("south 4")
+}
+
+test "with storage full the page warns, and a reload refunds the test and keeps the faults" {
+  tab = open_job(:barn, Faults { slack_across: 3, slip_across: 2 })
+  tab.set_storage_full(true)
+  for button in ["Long wall", "Print test for 8"] { tab.click(button) }
+  expect readings(tab) == ["8 short"] and tab.is_visible("16 of 24 left")
+  expect tab.has_text(role(:alert), "Your changes couldn't be saved on this device.")
+
+  tab.reload()
+  expect tab.is_visible("24 of 24 left") and tab.texts(role(:tab)) == ["New test"]
+  for button in ["Long wall", "Print test for 8"] { tab.click(button) }
+  expect readings(tab) == ["8 short"]
+}
+
+test "a saved game that isn't JSON is set aside without a word" {
+  tab = open_saved("not a game", "/?job=barn")
+  expect tab.is_visible("24 of 24 left") and not tab.is_visible(role(:alert))
+  expect tab.stored(:local, "crooked-house.unread") == "not a game"
 }

@@ -1,6 +1,7 @@
-import test_tabs { BrowserTab, css, open_tab, role, wait }
+import test_tabs { BrowserTab, css, open_blank_tab, open_tab, role, wait }
 import ./helpers { draw, open_job, print_path, readings }
 import ../rules/faults { Faults }
+import ../rules/jobs { Job }
 
 with test_tabs
 
@@ -29,6 +30,51 @@ test "a diagnosis within par earns three stars, and straightens the cottage in t
   expect tab.is_visible("1 of 6 cottages stand straight")
   expect tab.count(role(:img, "A straight cottage")) == 1
   expect tab.has_text(css(".job:has([aria-label='3 of 3 stars']) h3"), "Skew-Whiff Lodge")
+}
+
+// README.md's example, which never looks at the printer's faults.
+fn play_lodge_by_its_readings(tab: BrowserTab) {
+  draw(tab, "right up left enter")
+  [first, second, third] = readings(tab) else panic("there aren't three walls")
+  expect tab.is_visible("21 of 24 left") and first == "exact"
+
+  (drift, some(way)) = second.cut(' ') else panic("the second wall has no drift")
+  (steps, some("short")) = third.cut(' ') else panic("the third wall isn't short")
+  tab.type("Skew", if way == "west" { "-{drift}" } else { drift })
+  tab.type("East–west slack", steps)
+  expect tab.has_text(css(".advice"), "Go ahead!")
+  tab.click("Print the cottage")
+  expect tab.is_visible(role(:img, "3 of 3 stars"))
+}
+
+test "in a new game, the lodge can be played to three stars by its readings alone" {
+  tab = open_blank_tab()
+  tab.set_reduced_motion(true)
+  tab.visit("/")
+  tab.click(css("h3", text: "2. Skew-Whiff Lodge"))
+  play_lodge_by_its_readings(tab)
+}
+
+test "so it can with every printer that the lodge may have" {
+  set_time_limit(120s)
+  play_lodge_by_its_readings(open_job(:lodge, each(Job.lodge.printers())))
+}
+
+test "a dial that no test has measured is called a guess, and is the only one blamed" {
+  tab = open_job(:lodge, Faults { slack_across: 4, skew: -1 })
+  draw(tab, "right up enter")
+  tab.type("Skew", "-1")
+  tab.type("East–west slack", "3")
+  tab.click("Print the cottage")
+  expect tab.has_text(
+    role(:dialog),
+    "East–west slack is still a guess. A crooked cottage costs a star.",
+  )
+  tab.click("Print anyway")
+  expect tab.has_text(css(".verdict"), "The worst corner is 1 step off the plan.")
+  expect tab.texts(css(".findings strong")) == ["The dial for east–west slack"]
+  expect tab.texts(css(".findings small"))
+    == ["Every other course steps out, so the walls are ribbed."]
 }
 
 test "a doubtful diagnosis asks first, and a crooked cottage can be tried again" {
