@@ -1,6 +1,6 @@
 import json
 import test_tabs { BrowserTab, css, open_tab, role, wait }
-import ./page/helpers { draw, open_job }
+import ./page/helpers { draw, folly_path, open_job, print_shape, severe_faults }
 import ./rules/faults { Fault, Faults }
 import ./rules/jobs { Job }
 
@@ -51,8 +51,7 @@ test "every screen fits a phone, and the test stays in view while a dial is turn
   expect not tab.overflows_horizontally(css(".hopper"))
 
   tab.visit("/?job=manor")
-  tab.click("Hairpin")
-  tab.click("Print test for 8")
+  print_shape(tab, "Hairpin")
   wait(3s)
   tab.scroll_by(css("html"), 0.0, 600.0)
   expect tab.bounding_box(css(".specimen")).y == 0.0
@@ -88,8 +87,7 @@ test "with a star at every job, the first screen points to none" {
 fn narrow_manor(width: Int, height: Int) -> BrowserTab {
   tab = open_tab("/?job=manor")
   tab.resize(width, height)
-  tab.click("Hairpin")
-  tab.click("Print test for 8")
+  print_shape(tab, "Hairpin")
   wait(3s)
   tab
 }
@@ -135,16 +133,9 @@ fn shows_with_picture(tab: BrowserTab, target: Str, height: F64) -> Bool {
 test "on any phone, either way up, the printed test is in view at every dial" {
   set_time_limit(120s)
   (width, height) = each((390, 800), (320, 480), (800, 390), (568, 320))
-  tab = open_job(:folly, Faults {
-    slack_across: 5,
-    skew: -2,
-    slip_across: 3,
-    slip_along: 1,
-    gearing: 2,
-  })
-
+  tab = open_job(:folly, severe_faults)
   tab.resize(width, height)
-  draw(tab, "down down left left up up up up up up right right right right right down down left")
+  draw(tab, folly_path)
   draw(tab, "enter")
   if each(false, true) { tab.click("Draw another") }
 

@@ -1,12 +1,9 @@
 import test_tabs { BrowserTab, css, open_tab, role, wait }
-import ./helpers { draw, hold, open_job, readings }
-import ../rules/faults { Faults }
+import ./helpers {
+  concrete_left, draw, drawn, hold, open_barn, open_orchard, print_shape, readings,
+}
 
 with test_tabs
-
-fn open_barn() -> BrowserTab { open_job(:barn, Faults { slack_across: 3, slip_across: 2 }) }
-
-fn concrete_left(tab: BrowserTab) -> Text { tab.texts(css(".hopper strong")).join("") }
 
 test "a built-in shape is free to look at, and is charged by its length when it's printed" {
   tab = open_barn()
@@ -32,11 +29,7 @@ test "a test is charged before it prints, so reloading halfway refunds nothing" 
 
 test "a test that costs more than is left can't be printed, by button or by key" {
   tab = open_barn()
-  for _ in 0..2 {
-    tab.click("Long wall")
-    tab.click("Print test for 8")
-  }
-
+  for _ in 0..2 { print_shape(tab, "Long wall") }
   tab.click("Long wall")
   draw(tab, "up enter")
   expect tab.is_disabled("Needs 9, and you have 8") and concrete_left(tab) == "8 of 24 left"
@@ -62,7 +55,7 @@ test "holding Enter on Draw another just opens the bed, and it takes a fresh pre
   tab.focus("Draw another")
   hold(tab, "enter", 5)
   expect concrete_left(tab) == "16 of 24 left" and tab.texts(role(:tab)) == ["Test 1", "New test"]
-  expect tab.texts(css(".route")) == ["east 3, north 2, west 3"]
+  expect drawn(tab) == "east 3, north 2, west 3"
   tab.press("enter")
   expect concrete_left(tab) == "8 of 24 left"
   expect tab.is_visible(role(:img, "Test 2, as it was printed"))
@@ -72,7 +65,7 @@ test "a held arrow goes on drawing, turning the dial that it was pressed on, or 
   tab = open_barn()
   tab.focus(css("#bed"))
   hold(tab, "right", 4)
-  expect tab.texts(css(".route")) == ["east 5"]
+  expect drawn(tab) == "east 5"
   tab.focus("East–west slack")
   hold(tab, "right", 3)
   expect tab.texts(css(".size")) == ["4", "0"]
@@ -111,11 +104,7 @@ fn middle_color(tab: BrowserTab, below: F64 = 3.5) -> (Int, Int, Int) {
 
 test "each tab paints its own test, with the forecast over it" {
   tab = open_barn()
-  for shape in ["Hairpin", "Long wall"] {
-    tab.click(shape)
-    tab.click("Print test for 8")
-  }
-
+  for shape in ["Hairpin", "Long wall"] { print_shape(tab, shape) }
   expect middle_color(tab) == (216, 208, 190) and middle_color(tab, below: 0.0) == (242, 102, 31)
   tab.click("Test 1")
   expect middle_color(tab) == (21, 57, 91)
@@ -123,8 +112,7 @@ test "each tab paints its own test, with the forecast over it" {
 
 test "with the dials at 0, both the plan and the orange line can be seen" {
   tab = open_barn()
-  tab.click("Long wall")
-  tab.click("Print test for 8")
+  print_shape(tab, "Long wall")
   box = tab.bounding_box(css(".bed"))
   along = List.filled_by(8, i => {
     color = tab.color_at(css(".bed"), box.width * 0.52 + 2.0 * F64(i), box.height * 0.5)
@@ -137,8 +125,7 @@ test "with the dials at 0, both the plan and the orange line can be seen" {
 test "the concrete is painted on the canvas, and again after the window changes size" {
   tab = open_barn()
   expect middle_color(tab) != (216, 208, 190)
-  tab.click("Long wall")
-  tab.click("Print test for 8")
+  print_shape(tab, "Long wall")
   expect middle_color(tab) == (216, 208, 190)
   tab.resize(390, 800)
   wait(100ms)
@@ -173,7 +160,7 @@ test "a draft and its Undo are kept, whichever screens are visited meanwhile" {
 }
 
 test "a call-out's built-in shapes are drawn, measured and charged with their lead-ins" {
-  tab = open_job(:orchard, Faults { slack_across: 4, skew: 2 })
+  tab = open_orchard()
   expect tab.texts(css(".kit button .muted")) == ["10", "12", "10"]
   for (shape, path, cost) in [
     ("Hairpin", "south 2, east 3, north 2, west 3", 10),
@@ -181,7 +168,7 @@ test "a call-out's built-in shapes are drawn, measured and charged with their le
     ("Set square", "west 2, south 2, east 4, north 4", 12),
   ] {
     tab.click(shape)
-    expect tab.texts(css(".route")) == [path]
+    expect drawn(tab) == path
     tab.click("Print test for {cost}")
   }
 

@@ -1,42 +1,36 @@
 import test_tabs { BrowserTab, css, role, wait }
 import ./helpers {
-  draw, folly_faults, open_job, open_tested_folly, print_path, readings, scroll_to_foot, scrolled,
-  swipe,
+  advice, draw, folly_faults, manor_faults, open_barn, open_job, open_orchard, open_shed,
+  open_tested_folly, print_path, print_shape, readings, scroll_to_foot, scrolled, set_dials, swipe,
+  tested,
 }
 import ../rules/faults { Faults }
 
 with test_tabs
 
-fn advice(tab: BrowserTab) -> Text { tab.texts(css(".advice")).join("") }
-
-fn measured(tab: BrowserTab) -> List<Text> { tab.texts(css(".name:has(.badge) strong")) }
-
 test "the advice leads from the first test to a full diagnosis" {
-  tab = open_job(:barn, Faults { slack_across: 3, slip_across: 2 })
-  expect advice(tab).starts_with("Start with a test.") and measured(tab).is_empty()
+  tab = open_barn()
+  expect advice(tab).starts_with("Start with a test.") and tested(tab).is_empty()
 
-  tab.click("Long wall")
-  tab.click("Print test for 8")
+  print_shape(tab, "Long wall")
   expect advice(tab).starts_with("The dials don’t explain test 1 yet.")
-  expect measured(tab) == ["East–west slip"]
+  expect tested(tab) == ["East–west slip"]
 
   tab.type("East–west slip", "2")
   expect advice(tab)
     == "The dials explain your tests, but 6 printers would lay the same walls. "
       + "East–west slack is still open, and the hairpin shows it up."
 
-  tab.click("Hairpin")
-  tab.click("Print test for 8")
+  print_shape(tab, "Hairpin")
   expect advice(tab).starts_with("The dials don’t explain test 2 yet.")
   tab.type("East–west slack", "3")
   expect advice(tab).ends_with("Go ahead!")
 }
 
 test "one square at the manor measures only the gear, and the advice counts the printers left" {
-  faults = Faults { slack_across: 1, slack_along: 1, skew: -2, slip_across: 3, gearing: -2 }
-  tab = open_job(:manor, faults)
+  tab = open_job(:manor, manor_faults)
   draw(tab, "right enter")
-  expect readings(tab) == ["2 short"] and measured(tab) == ["Wrong gear"]
+  expect readings(tab) == ["2 short"] and tested(tab) == ["Wrong gear"]
   tab.type("Wrong gear", "-2")
   expect advice(tab)
     == "The dials explain your tests, but 1,620 printers would lay the same walls. "
@@ -59,14 +53,14 @@ test "each dial says what it claims, and keeps its setting after a reload" {
 }
 
 test "a test settles nothing until it has printed" {
-  tab = open_job(:shed, Faults { slack_along: 2 })
+  tab = open_shed()
   tab.set_reduced_motion(false)
   draw(tab, "up right down enter")
   wait(500ms)
-  expect measured(tab).is_empty() and advice(tab) == "Printing…"
+  expect tested(tab).is_empty() and advice(tab) == "Printing…"
   expect not tab.is_visible("1A") and tab.is_disabled("Print the cottage")
   wait(2s)
-  expect measured(tab) == ["East–west slack", "North–south slack"]
+  expect tested(tab) == ["East–west slack", "North–south slack"]
   expect tab.is_visible("1A") and tab.is_enabled("Print the cottage")
 }
 
@@ -83,11 +77,7 @@ test "the advice counts the faults that the dials name" {
 test "the advice names a shape only while there's concrete for it" {
   tab = open_job(:barn, Faults { slack_across: 1, slip_across: 2 })
   tab.type("East–west slip", "2")
-  for _ in 0..2 {
-    tab.click("Long wall")
-    tab.click("Print test for 8")
-  }
-
+  for _ in 0..2 { print_shape(tab, "Long wall") }
   expect advice(tab).ends_with("the hairpin shows it up.")
   tab.click("Draw another")
   draw(tab, "right enter")
@@ -128,7 +118,7 @@ test "at a call-out, a path of par length that muddles two faults doesn't earn t
   tab = open_job(:orchard, Faults { slack_across: 2, slip_across: 1 })
   print_path(tab, [("left", 2), ("down", 2), ("right", 5)])
   expect readings(tab) == ["exact", "exact", "3 short"] and tab.is_visible("27 of 36 left")
-  expect measured(tab) == ["Skew"]
+  expect tested(tab) == ["Skew"]
 
   tab.type("East–west slack", "2")
   tab.type("East–west slip", "1")
@@ -142,7 +132,7 @@ test "at a call-out, a path of par length that muddles two faults doesn't earn t
 }
 
 test "the advice and the button count a built-in shape's lead-in" {
-  tab = open_job(:orchard, Faults { slack_across: 4, skew: 2 })
+  tab = open_orchard()
   for squares in [8, 8, 5] { print_path(tab, [("down", 2), ("right", squares)]) }
   tab.type("East–west slack", "4")
   tab.type("Skew", "2")
@@ -159,7 +149,7 @@ test "the advice and the button count a built-in shape's lead-in" {
 test "a swipe up from a dial only scrolls, but a sideways drag or a tap turns it" {
   set_time_limit(120s)
   tab = open_tested_folly(390, 800)
-  for fault in folly_faults.present() { tab.type(fault.title, "{folly_faults.size(fault)}") }
+  set_dials(tab, folly_faults)
   dial = "North–south slack"
   scroll_to_foot(tab, dial, 800)
   (track, before) = (tab.bounding_box(dial), scrolled(tab))

@@ -1,12 +1,8 @@
 import test_tabs { BrowserTab, css, role }
-import ./helpers { draw, open_job }
+import ./helpers { draw, drawn, open_job, open_orchard, open_shed }
 import ../rules/faults { Faults }
 
 with test_tabs
-
-fn open_shed() -> BrowserTab { open_job(:shed, Faults { slack_across: 3 }) }
-
-fn drawn(tab: BrowserTab) -> Text { tab.texts(css(".route")).join("") }
 
 // Where a peg is on the canvas, whose 760 by 460 units have 50 to a square.
 fn pixel(tab: BrowserTab, x: Int, y: Int) -> (F64, F64) {
@@ -69,9 +65,6 @@ test "the keys draw as far as the edge of the bed, and Clear can be undone" {
   draw(tab, "backspace backspace")
   expect drawn(tab) == "east 1, south 2"
 }
-
-// The stake is at (4, 3), and there's a well at (8, 3).
-fn open_orchard() -> BrowserTab { open_job(:orchard, Faults { slack_across: 4, skew: 2 }) }
 
 // What a screen reader is told about obstacles.
 fn warnings(tab: BrowserTab) -> List<Text> {

@@ -3,8 +3,8 @@ import json
 import random
 import test_tabs { BrowserTab, css, role, wait }
 import ./helpers {
-  draw, folly_faults, folly_path, is_on_screen, open_job, open_phone, open_tested_folly, print_path,
-  scroll_to_foot, scrolled, swipe,
+  barn_faults, draw, drawn, folly_faults, folly_path, is_on_screen, manor_faults, open_barn,
+  open_job, open_phone, open_tested_folly, print_path, scroll_to_foot, scrolled, set_dials, swipe,
 }
 import ../pictures/bed { Frame }
 import ../pictures/sketch { Dot }
@@ -56,7 +56,7 @@ fn scrolls_beside_bed(tab: BrowserTab) -> Bool {
 test "on a sideways phone, Draw another shows the bed and its buttons, with room to scroll" {
   set_time_limit(120s)
   (width, height) = each((844, 390), (568, 320), (667, 375), (932, 430))
-  tab = open_phone(:barn, Faults { slack_across: 3, slip_across: 2 }, width, height)
+  tab = open_phone(:barn, barn_faults, width, height)
   for button in ["Long wall", "Print test for 8", "Draw another"] { tab.tap(button) }
   for target in [css("#bed"), css(".will-test"), "Undo", "Print test"] {
     expect is_on_screen(tab, target, width, height)
@@ -68,7 +68,7 @@ test "on a sideways phone, Draw another shows the bed and its buttons, with room
     expect is_on_screen(tab, target, width, height)
   }
 
-  expect scrolls_beside_bed(tab) and tab.texts(css(".route")) == ["east 1, north 1, west 1"]
+  expect scrolls_beside_bed(tab) and drawn(tab) == "east 1, north 1, west 1"
 }
 
 fn resize(tab: BrowserTab, width: Int, height: Int) {
@@ -100,8 +100,8 @@ test "however the bed is opened on any sideways phone, it can be seen, drawn on 
       }
 
       expect peg_place(tab, 1, 0).x - peg_place(tab, 0, 0).x >= 20.0
-      path = tab.texts(css(".route"))
-      expect scrolls_beside_bed(tab) and tab.texts(css(".route")) == path
+      path = drawn(tab)
+      expect scrolls_beside_bed(tab) and drawn(tab) == path
       expect not tab.overflows_horizontally(css("html"))
     }
   }
@@ -125,7 +125,7 @@ const picker = "Test in the picture"
 
 test "as the window is resized, the line and the picture move, and the path stays" {
   set_time_limit(120s)
-  tab = open_job(:barn, Faults { slack_across: 3, slip_across: 2 })
+  tab = open_barn()
   draw(tab, "right enter")
   tab.click("Draw another")
   draw(tab, "right up left")
@@ -140,7 +140,7 @@ test "as the window is resized, the line and the picture move, and the path stay
 
     pictures = Int(width <= 960)
     expect tab.count(role(:img, "Test 1, as it was printed")) == pictures
-    expect tab.count(picker) == pictures and tab.texts(css(".route")) == ["east 1, north 1, west 1"]
+    expect tab.count(picker) == pictures and drawn(tab) == "east 1, north 1, west 1"
   }
 
   tab.click(role(:tab, "Test 1"))
@@ -155,14 +155,6 @@ fn pictured(tab: BrowserTab) -> Text {
   number = tab.value(picker)
   expect tab.is_visible(role(:img, "Test {number}, as it was printed"))
   number
-}
-
-const manor_faults = Faults {
-  slack_across: 1,
-  slack_along: 1,
-  skew: -2,
-  slip_across: 3,
-  gearing: -2,
 }
 
 fn manor_with_two_tests(width: Int, height: Int) -> BrowserTab {
@@ -206,7 +198,7 @@ test "at the dials, the picture names its test and can be switched to the one th
   expect pictured(tab) == "1" and labels_of(tab, spiral)[0] == "A: 13 short"
   expect tab.bounding_box("Wrong gear") == dial
 
-  for fault in manor_faults.present() { tab.type(fault.title, "{manor_faults.size(fault)}") }
+  set_dials(tab, manor_faults)
   expect pictured(tab) == "1" and labels_of(tab, spiral).count(it => it.ends_with("✓")) == 4
   expect tab.is_visible("27 of 40 left")
 }
@@ -219,7 +211,7 @@ test "switching the picture at the dials leaves the path on the bed" {
   tab.type(picker, "Test 1")
   expect pictured(tab) == "1" and is_on_screen(tab, "Wrong gear", 390, 800)
   tab.tap("New test")
-  expect tab.texts(css(".route")) == ["north 2"] and tab.is_visible("27 of 40 left")
+  expect drawn(tab) == "north 2" and tab.is_visible("27 of 40 left")
 }
 
 // The name of the chosen tab, if all of it can be seen in the row.
@@ -334,8 +326,7 @@ test "in any window from 320 by 256 to 960 wide, a large enough picture is in vi
   set_time_limit(120s)
 
   // The barn has the fewest shapes, so its dials are the nearest to the top of the picture.
-  (job, faults) =
-    each((Job.folly, folly_faults), (Job.barn, Faults { slack_across: 3, slip_across: 2 }))
+  (job, faults) = each((Job.folly, folly_faults), (Job.barn, barn_faults))
 
   tab = if job == :folly { open_phone(job, faults, 390, 800) } else { open_job(job, faults) }
   draw(tab, "left enter")

@@ -1,6 +1,6 @@
 import json
 import test_tabs { BrowserTab, css, open_blank_tab, open_tab, role }
-import ./helpers { draw, open_job, readings }
+import ./helpers { draw, open_barn, open_shed, orchard_faults, print_shape, readings }
 import ../rules/faults { Faults }
 import ../rules/route { Peg }
 import ../rules/shapes { Shape }
@@ -26,7 +26,7 @@ test "opening a job keeps the tests that another window has paid for, even if it
 }
 
 test "a yes about one printer doesn't print a cottage on the one that replaced it" {
-  tab = open_job(:shed, Faults { slack_along: 2 })
+  tab = open_shed()
   tab.type("North–south slack", "2")
   tab.click("Print the cottage")
 
@@ -60,7 +60,7 @@ fn prepare(tab: BrowserTab, move: Move) -> Text {
 test "a move that can't be taken back is made only on the job that the player saw" {
   set_time_limit(120s)
   move = each(Move.all)
-  tab = open_job(:shed, Faults { slack_along: 2 })
+  tab = open_shed()
   button = prepare(tab, move)
 
   // A window can be overtaken if it misses a save, or while it's asking a question.
@@ -79,7 +79,7 @@ test "a move that can't be taken back is made only on the job that the player sa
 test "a key that's still held from somewhere else saves nothing, whichever control it repeats on" {
   set_time_limit(120s)
   key = each("enter", "space", "right", "down", "end")
-  tab = open_job(:shed, Faults { slack_along: 2 })
+  tab = open_shed()
   tab.click("Hairpin")
   tab.press_in("North–south slack", "right")
   before = tab.stored(:local, "crooked-house")
@@ -105,7 +105,7 @@ test "a key that's still held from somewhere else saves nothing, whichever contr
 test "a move that's refused isn't made by the same key's repeat" {
   set_time_limit(120s)
   move = each(Move.all)
-  tab = open_job(:shed, Faults { slack_along: 2 })
+  tab = open_shed()
   button = prepare(tab, move)
   theirs = json.fill(`{"visits": [["shed", ?]]}`, Visit(:shed, Faults { slack_across: 5 }))
   tab.focus(if move == :print_test { each(button, css("#bed")) } else { button })
@@ -119,7 +119,7 @@ test "a move that's refused isn't made by the same key's repeat" {
 }
 
 test "a damaged job starts afresh, and the stars and the other jobs are kept" {
-  tab = open_job(:shed, Faults { slack_along: 2 })
+  tab = open_shed()
   draw(tab, "up right down enter")
   tab.type("North–south slack", "2")
   tab.click("Print the cottage")
@@ -159,7 +159,7 @@ test "a saved call-out whose test breaks its site's rules gets a new printer, an
   route = Route.from_walls(Peg { x, y: 3 }, [wall])
   orchard = json.fill(
     `{"job": "orchard", "faults": ?, "concrete": ?, "tests": [?], "dials": {}, "attempts": []}`,
-    Faults { slack_across: 4, skew: 2 },
+    orchard_faults,
     36 - route.length(),
     route,
   )
@@ -194,15 +194,15 @@ test "a game from before the call-outs opens whole, and the barn plays as it did
 }
 
 test "with storage full the page warns, and a reload refunds the test and keeps the faults" {
-  tab = open_job(:barn, Faults { slack_across: 3, slip_across: 2 })
+  tab = open_barn()
   tab.set_storage_full(true)
-  for button in ["Long wall", "Print test for 8"] { tab.click(button) }
+  print_shape(tab, "Long wall")
   expect readings(tab) == ["8 short"] and tab.is_visible("16 of 24 left")
   expect tab.has_text(role(:alert), "Your changes couldn't be saved on this device.")
 
   tab.reload()
   expect tab.is_visible("24 of 24 left") and tab.texts(role(:tab)) == ["New test"]
-  for button in ["Long wall", "Print test for 8"] { tab.click(button) }
+  print_shape(tab, "Long wall")
   expect readings(tab) == ["8 short"]
 }
 

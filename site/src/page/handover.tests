@@ -1,5 +1,5 @@
 import test_tabs { BrowserTab, css, open_blank_tab, open_tab, role, wait }
-import ./helpers { draw, open_job, print_path, readings }
+import ./helpers { draw, folly_path, open_job, print_path, readings, set_dials, severe_faults }
 import ../rules/faults { Faults }
 import ../rules/jobs { Job }
 
@@ -224,10 +224,9 @@ test "the expert's path closes if another window sends for a new printer" {
 }
 
 test "the last call-out can be played to par, and leads back to the lane" {
-  faults = Faults { slack_across: 5, skew: -2, slip_across: 3, slip_along: 1, gearing: 2 }
-  tab = open_job(:folly, faults)
-  print_path(tab, [("down", 2), ("left", 2), ("up", 6), ("right", 5), ("down", 2), ("left", 1)])
-  for fault in faults.present() { tab.type(fault.title, "{faults.size(fault)}") }
+  tab = open_job(:folly, severe_faults)
+  draw(tab, "{folly_path} enter")
+  set_dials(tab, severe_faults)
   tab.click("Print the cottage")
   expect tab.is_visible(role(:img, "3 of 3 stars")) and tab.is_visible("See the whole lane")
 }

@@ -4,6 +4,34 @@ import ../rules/faults { Faults }
 import ../rules/jobs { Job }
 import ../rules/visit { Visit }
 
+pub const barn_faults = Faults { slack_across: 3, slip_across: 2 }
+pub const orchard_faults = Faults { slack_across: 4, skew: 2 }
+
+pub const manor_faults = Faults {
+  slack_across: 1,
+  slack_along: 1,
+  skew: -2,
+  slip_across: 3,
+  gearing: -2,
+}
+
+pub const folly_faults = Faults {
+  slack_across: 2,
+  slack_along: 4,
+  skew: 1,
+  slip_across: 1,
+  gearing: -1,
+}
+
+// Five large faults, which either the manor or the folly could have.
+pub const severe_faults = Faults {
+  slack_across: 5,
+  skew: -2,
+  slip_across: 3,
+  slip_along: 1,
+  gearing: 2,
+}
+
 // Opens a job whose printer has these faults, in a browser that skips animations.
 pub fn open_job(job: Job, faults: Faults) -> BrowserTab { visit_job(open_blank_tab(), job, faults) }
 
@@ -23,13 +51,12 @@ fn visit_job(tab: BrowserTab, job: Job, faults: Faults) -> BrowserTab {
   tab
 }
 
-pub const folly_faults = Faults {
-  slack_across: 2,
-  slack_along: 4,
-  skew: 1,
-  slip_across: 1,
-  gearing: -1,
-}
+pub fn open_shed() -> BrowserTab { open_job(:shed, Faults { slack_along: 2 }) }
+
+pub fn open_barn() -> BrowserTab { open_job(:barn, barn_faults) }
+
+// The stake is at (4, 3), and there's a well at (8, 3).
+pub fn open_orchard() -> BrowserTab { open_job(:orchard, orchard_faults) }
 
 // The keys for a path that tells all the folly's printers apart.
 pub const folly_path =
@@ -64,8 +91,39 @@ pub fn print_path(tab: BrowserTab, walls: [(Text, Int)]) {
   draw(tab, "enter")
 }
 
-// What the tape measure found on each wall, with the newest test first.
-pub fn readings(tab: BrowserTab) -> List<Text> { tab.texts(css(".tape tbody td:nth-child(3)")) }
+// Prints a built-in shape that's 8 squares long.
+pub fn print_shape(tab: BrowserTab, title: Str) {
+  tab.click(title)
+  tab.click("Print test for 8")
+}
+
+// Turns the dial of each fault that's present.
+pub fn set_dials(tab: BrowserTab, faults: Faults) {
+  for fault in faults.present() { tab.type(fault.title, "{faults.size(fault)}") }
+}
+
+pub fn only_text(tab: BrowserTab, selector: Str) -> Text {
+  [text] = tab.texts(css(selector)) else panic("there isn't just one {selector}")
+  text
+}
+
+// The path on the bed, in words.
+pub fn drawn(tab: BrowserTab) -> Text { only_text(tab, ".route") }
+
+pub fn advice(tab: BrowserTab) -> Text { only_text(tab, ".advice") }
+
+pub fn concrete_left(tab: BrowserTab) -> Text { only_text(tab, ".hopper strong") }
+
+// The dials that have a badge.
+pub fn tested(tab: BrowserTab) -> List<Text> { tab.texts(css(".dial .name:has(.badge) strong")) }
+
+// A column of the tape measure, counting from 1. The newest test comes first.
+pub fn tape_column(tab: BrowserTab, number: Int) -> List<Text> {
+  tab.texts(css(".tape tbody td:nth-child({number})"))
+}
+
+// What the tape measure found on each wall.
+pub fn readings(tab: BrowserTab) -> List<Text> { tape_column(tab, 3) }
 
 // Whether all of something is in a window of this size, give or take the browser's rounding.
 pub fn is_on_screen(tab: BrowserTab, target: Str, width: Int, height: Int) -> Bool {

@@ -1,5 +1,7 @@
 import test_tabs { BrowserTab, css, open_tab, wait }
-import ./helpers { draw, open_job }
+import ./helpers {
+  advice, draw, folly_path, only_text, open_barn, open_job, orchard_faults, print_shape, tested,
+}
 import ../rules/faults { Faults }
 
 with test_tabs
@@ -8,19 +10,7 @@ const no_dial = "No new dial is sure to be tested."
 
 // The line has to be a status, and to be there even when it's blank, for a screen reader to hear
 // it.
-fn line(tab: BrowserTab) -> Text {
-  [text] = tab.texts(css(".will-test[role=status]")) else panic("there isn't just one line")
-  text
-}
-
-fn tested(tab: BrowserTab) -> List<Text> { tab.texts(css(".dial:has(.badge) strong")) }
-
-fn open_barn() -> BrowserTab { open_job(:barn, Faults { slack_across: 3, slip_across: 2 }) }
-
-fn print_long_wall(tab: BrowserTab) {
-  tab.click("Long wall")
-  tab.click("Print test for 8")
-}
+fn line(tab: BrowserTab) -> Text { only_text(tab, ".will-test[role=status]") }
 
 test "the line follows the keys, Undo and Clear, and costs and saves nothing" {
   tab = open_job(:lodge, Faults { slack_across: 3, skew: -1 })
@@ -81,7 +71,7 @@ test "the line is blank for a lone peg, and follows a drag before it's let go" {
 
 test "the line shows for a path that costs more than is left" {
   tab = open_barn()
-  for _ in 0..2 { print_long_wall(tab) }
+  for _ in 0..2 { print_shape(tab, "Long wall") }
   tab.click("New test")
   draw(tab, "right enter")
   tab.click("Hairpin")
@@ -91,10 +81,10 @@ test "the line shows for a path that costs more than is left" {
 test "the line is blank until a test has finished printing" {
   tab = open_barn()
   tab.set_reduced_motion(false)
-  print_long_wall(tab)
+  print_shape(tab, "Long wall")
   tab.click("Hairpin")
   wait(1500ms)
-  expect tab.texts(css(".advice")) == ["Printing…"] and line(tab) == ""
+  expect advice(tab) == "Printing…" and line(tab) == ""
   wait(1s)
   expect line(tab) == "Will test: East–west slack"
 }
@@ -104,7 +94,7 @@ test "the line keeps up with another window's test, and with a new printer" {
   draw(first, "right right right right right up left")
   expect line(first) == "Will test: East–west slack, East–west slip"
   second = open_tab("/?job=barn")
-  print_long_wall(second)
+  print_shape(second, "Long wall")
   expect first.is_visible("16 of 24 left") and line(first) == "Will test: East–west slack"
 
   sender = if each(false, true) { second } else { first }
@@ -114,10 +104,7 @@ test "the line keeps up with another window's test, and with a new printer" {
 }
 
 test "at a call-out, the line counts every wall from the stake, a lead-in too" {
-  tab = open_job(
-    :orchard,
-    each(Faults { slack_across: 4, skew: 2 }, Faults { slack_across: 1, slip_across: 3 }),
-  )
+  tab = open_job(:orchard, each(orchard_faults, Faults { slack_across: 1, slip_across: 3 }))
   draw(tab, "right right right")
   expect line(tab) == no_dial
   tab.click("Clear")
@@ -138,7 +125,7 @@ test "the line can name all six dials, with none cut off, and without moving any
   draw(tab, "down")
   expect line(tab) == "Will test: Skew, Wrong gear" and tab.bounding_boxes(fixed) == before
   tab.click("Clear")
-  draw(tab, "down down left left up up up up up up right right right right right down down left")
+  draw(tab, folly_path)
   expect line(tab)
     == "Will test: East–west slack, North–south slack, Skew, East–west slip, North–south slip, "
       + "Wrong gear"

@@ -1,11 +1,13 @@
 import test_tabs { css, open_tab, role }
-import ./helpers { draw, open_job }
+import ./helpers {
+  advice, draw, open_job, open_shed, print_shape, readings, set_dials, severe_faults,
+}
 import ../rules/faults { Faults }
 
 with test_tabs
 
 test "the manual opens over a draft, and leaves it as it was" {
-  tab = open_job(:shed, Faults { slack_along: 2 })
+  tab = open_shed()
   draw(tab, "up up")
   tab.click("How to play")
   expect tab.count(css("dialog figure canvas")) == 4
@@ -16,7 +18,7 @@ test "the manual opens over a draft, and leaves it as it was" {
 }
 
 test "a new printer asks first, and then clears the tests and the dials" {
-  tab = open_job(:shed, Faults { slack_along: 2 })
+  tab = open_shed()
   draw(tab, "up right down enter")
   tab.type("North–south slack", "2")
   tab.click("New printer")
@@ -50,7 +52,7 @@ test "a new printer has faults of its own" {
 }
 
 test "playing another job, and sending for its new printer, leaves the first as it was" {
-  tab = open_job(:shed, Faults { slack_along: 2 })
+  tab = open_shed()
   draw(tab, "up right down enter")
   tab.type("North–south slack", "5")
 
@@ -65,12 +67,11 @@ test "playing another job, and sending for its new printer, leaves the first as 
   expect tab.is_visible("27 of 30 left") and tab.texts(css(".size")) == ["0", "5"]
   tab.click("Draw another")
   draw(tab, "down left up enter")
-  expect tab.texts(css(".tape tbody td:nth-child(3)"))
-    == ["exact", "exact", "2 short", "exact", "exact", "2 short"]
+  expect readings(tab) == ["exact", "exact", "2 short", "exact", "exact", "2 short"]
 }
 
 test "two windows take turns at different jobs, and neither loses a charge" {
-  shed = open_job(:shed, Faults { slack_along: 2 })
+  shed = open_shed()
   barn = open_tab("/?job=barn")
   barn.click("Long wall")
   draw(shed, "up right down enter")
@@ -85,25 +86,19 @@ test "two windows take turns at different jobs, and neither loses a charge" {
 }
 
 test "one spiral of par length measures all six suspects at the manor" {
-  faults = Faults { slack_across: 5, skew: -2, slip_across: 3, slip_along: 1, gearing: 2 }
-  tab = open_job(:manor, faults)
+  tab = open_job(:manor, severe_faults)
   draw(tab, "right right right right right up up up up up left down enter")
-  expect tab.texts(css(".tape tbody td:nth-child(3)"))
-    == ["7 long", "9 long, 10 west", "3 short", "2 long, 2 east"]
+  expect readings(tab) == ["7 long", "9 long, 10 west", "3 short", "2 long, 2 east"]
   expect tab.count(css(".dial .badge")) == 6
 
-  for fault in faults.present() { tab.type(fault.title, "{faults.size(fault)}") }
+  set_dials(tab, severe_faults)
   tab.click("Print the cottage")
   expect tab.is_visible(role(:img, "3 of 3 stars")) and tab.is_visible("Next: Pippin Orchard")
 }
 
 test "a job can be finished with no concrete left" {
   tab = open_job(:barn, Faults { slack_across: 1, slip_across: 2 })
-  for _ in 0..3 {
-    tab.click("Long wall")
-    tab.click("Print test for 8")
-  }
-
+  for _ in 0..3 { print_shape(tab, "Long wall") }
   tab.type("East–west slip", "2")
   tab.type("East–west slack", "1")
   expect tab.has_text(
@@ -116,14 +111,14 @@ test "a job can be finished with no concrete left" {
 }
 
 test "a saved game that can't be read gives way to a new one" {
-  tab = open_job(:shed, Faults { slack_along: 2 })
+  tab = open_shed()
   tab.store(:local, "crooked-house", `{"visits": [["shed", {"concrete": 999}]]}`)
   tab.reload()
   expect tab.is_visible("30 of 30 left")
 }
 
 test "the game goes on if the browser can't save it" {
-  tab = open_job(:shed, Faults { slack_along: 2 })
+  tab = open_shed()
   tab.set_storage_full(true)
   draw(tab, "up right down enter")
   expect tab.is_visible("27 of 30 left") and tab.is_visible("Test 1")
@@ -137,11 +132,10 @@ test "nothing that's clicked or typed at random makes the page panic" {
 }
 
 test "a new printer isn't held up by the old one's test" {
-  tab = open_job(:shed, Faults { slack_along: 2 })
+  tab = open_shed()
   tab.set_reduced_motion(false)
-  tab.click("Hairpin")
-  tab.click("Print test for 8")
-  expect tab.texts(css(".advice")) == ["Printing…"]
+  print_shape(tab, "Hairpin")
+  expect advice(tab) == "Printing…"
   tab.click("New printer")
   tab.click("Start again")
   expect tab.has_text(css(".advice"), "Start with a test.") and tab.is_enabled("Print the cottage")
@@ -149,7 +143,7 @@ test "a new printer isn't held up by the old one's test" {
 
 test "the page says that it's printing only while it has a test to print" {
   set_time_limit(120s)
-  tab = open_job(:shed, Faults { slack_along: 2 })
+  tab = open_shed()
   tab.set_reduced_motion(false)
   tab.set_frame_rate(4)
   sender = if each(false, true) { open_tab("/?job=shed") } else { tab }
@@ -157,9 +151,8 @@ test "the page says that it's printing only while it has a test to print" {
     () => tab.texts(css(".advice")) != ["Printing…"] or tab.is_visible("Test 1"),
     () => {
       for _ in 0..2 {
-        tab.click("Hairpin")
-        tab.click("Print test for 8")
-        expect tab.texts(css(".advice")) == ["Printing…"]
+        print_shape(tab, "Hairpin")
+        expect advice(tab) == "Printing…"
         sender.click("New printer")
         sender.click("Start again")
       }
