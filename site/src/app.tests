@@ -1,6 +1,5 @@
-import json
 import test_tabs { BrowserTab, css, open_tab, role, wait }
-import ./page/helpers { draw, folly_path, open_job, print_shape, severe_faults }
+import ./page/helpers { draw, folly_path, open_job, print_shape, save, saved_game, severe_faults }
 import ./rules/faults { Fault, Faults }
 import ./rules/jobs { Job }
 
@@ -18,7 +17,7 @@ test "the lane starts with six crooked cottages, and points to the first" {
 test "the call-outs have their own heading and count, and are open from the start" {
   tab = open_tab("/")
   expect tab.texts(css(".lane h2")) == ["Crooked Lane", "Call-outs"]
-  tab.store(:local, "crooked-house", `{"best": [["shed", 1], ["barn", 1], ["orchard", 2]]}`)
+  save(tab, saved_game([], best: [(:shed, 1), (:barn, 1), (:orchard, 2)]))
   expect tab.texts(css(".lane header p"))
     == ["2 of 6 cottages stand straight", "1 of 9 cottages stand straight"]
   tab.click(css("h3", text: "1. Pippin Orchard"))
@@ -66,8 +65,10 @@ test "every screen fits a phone, and the test stays in view while a dial is turn
 test "once every job is done, the printer on the first screen runs true" {
   tab = open_tab("/")
   expect tab.is_visible(role(:img, "A giant nozzle prints a swaying cottage"))
-  best = `[["shed", 3], ["lodge", 1], ["barn", 2], ["corner", 2], ["mill", 2], ["manor", 1]]`
-  tab.store(:local, "crooked-house", "\{\"best\": {best}}")
+  best: List<(Job, Int)> = [
+    (:shed, 3), (:lodge, 1), (:barn, 2), (:corner, 2), (:mill, 2), (:manor, 1),
+  ]
+  save(tab, saved_game([], best: best))
   expect tab.is_visible("6 of 6 cottages stand straight")
   expect tab.is_visible(role(:img, "A giant nozzle prints a straight cottage"))
   expect tab.has_text(css(".pitch"), "Every job’s faults are drawn afresh each time.")
@@ -77,7 +78,7 @@ test "once every job is done, the printer on the first screen runs true" {
 
 test "with a star at every job, the first screen points to none" {
   tab = open_tab("/")
-  tab.store(:local, "crooked-house", json.fill(`{"best": ?}`, Job.all.map(job => (job, 1))))
+  save(tab, saved_game([], best: Job.all.map(job => (job, 1))))
   expect tab.texts(css(".lane header p"))
     == ["6 of 6 cottages stand straight", "9 of 9 cottages stand straight"]
   expect not tab.has_text(css("body"), "Go to")

@@ -1,8 +1,8 @@
 import test_tabs { BrowserTab, css, role, wait }
 import ./helpers {
   advice, draw, folly_faults, manor_faults, open_barn, open_job, open_orchard, open_shed,
-  open_tested_folly, print_path, print_shape, readings, scroll_to_foot, scrolled, set_dials, swipe,
-  tested,
+  open_tested_folly, print_path, print_shape, readings, saved, scroll_to_foot, scrolled, set_dials,
+  swipe, tested,
 }
 import ../rules/faults { Faults }
 
@@ -183,7 +183,7 @@ test "no swipe that scrolls changes a dial, wherever on one it starts and howeve
   set_time_limit(120s)
   (width, height) = each((390, 800), (844, 390))
   tab = open_tested_folly(width, height)
-  saved = tab.stored(:local, "crooked-house")
+  game = saved(tab)
   for dial in ["North–south slack", "Wrong gear"] {
     for share in [0.05, 0.5, 0.95] {
       for corners in scrolling_swipes {
@@ -197,7 +197,7 @@ test "no swipe that scrolls changes a dial, wherever on one it starts and howeve
 
         tab.finger_up()
         expect scrolled(tab) != before
-        expect tab.value(dial) == "0" and tab.stored(:local, "crooked-house") == saved
+        expect tab.value(dial) == "0" and saved(tab) == game
       }
     }
   }

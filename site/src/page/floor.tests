@@ -1,10 +1,10 @@
 // How the floor is laid out on phones and in small windows.
-import json
 import random
 import test_tabs { BrowserTab, css, role, wait }
 import ./helpers {
   barn_faults, draw, drawn, folly_faults, folly_path, is_on_screen, manor_faults, open_barn,
-  open_job, open_phone, open_tested_folly, print_path, scroll_to_foot, scrolled, set_dials, swipe,
+  open_job, open_phone, open_tested_folly, print_path, save, saved_game, scroll_to_foot, scrolled,
+  set_dials, swipe, visit_after,
 }
 import ../pictures/bed { Frame }
 import ../pictures/sketch { Dot }
@@ -14,7 +14,6 @@ import ../rules/faults { Fault, Faults }
 import ../rules/jobs { Job }
 import ../rules/printer
 import ../rules/route { Peg, Route }
-import ../rules/visit { Visit }
 import ../rules/walls { Wall }
 
 with test_tabs
@@ -239,10 +238,9 @@ type Step = open_test | open_bed | switch_picture | turn_dial | print | turn_pho
 
 test "whatever is done on a phone, the dials have the right test beside them, named, and its tab is in sight" {
   set_time_limit(120s)
-  var played = Visit(:manor, manor_faults)
-  for _ in 0..9 { _ = played.buy_test(Route.centered([Wall(:north, 1)])) }
+  played = visit_after(:manor, manor_faults, List.filled(9, Route.centered([Wall(:north, 1)])))
   tab = open_phone(:manor, manor_faults, 390, 800)
-  tab.store(:local, "crooked-house", json.fill(`{"visits": [["manor", ?]]}`, played))
+  save(tab, saved_game([played]))
   tab.reload()
 
   var dice = random.new(each(1, 2, 3))

@@ -1,6 +1,9 @@
 import json
-import test_tabs { BrowserTab, css, open_blank_tab, open_tab, role }
-import ./helpers { draw, open_barn, open_shed, orchard_faults, print_shape, readings }
+import test_tabs { BrowserTab, css, open_tab, role }
+import ./helpers {
+  draw, open_barn, open_saved, open_shed, orchard_faults, print_shape, readings, save, saved,
+  saved_game, visit_after,
+}
 import ../rules/faults { Faults }
 import ../rules/route { Peg }
 import ../rules/shapes { Shape }
@@ -10,17 +13,10 @@ import ../rules/walls { Wall }
 with test_tabs
 
 test "opening a job keeps the tests that another window has paid for, even if it missed them" {
-  var played = Visit(:barn, Faults { slack_across: 1, slip_across: 2 })
-  _ = played.buy_test(Route.centered(Shape.hairpin.walls()))
-
-  // A tab that's frozen in the background doesn't hear of other windows' saves.
+  hairpin = Route.centered(Shape.hairpin.walls())
+  played = visit_after(:barn, Faults { slack_across: 1, slip_across: 2 }, [hairpin])
   tab = open_tab("/")
-  tab.store(
-    :local,
-    "crooked-house",
-    json.fill(`{"visits": [["barn", ?]]}`, played),
-    is_heard: false,
-  )
+  save(tab, saved_game([played]), is_heard: false)
   tab.click(css("h3", text: "3. The Long Barn"))
   expect tab.is_visible("16 of 24 left") and tab.is_visible("Test 1")
 }
@@ -65,13 +61,11 @@ test "a move that can't be taken back is made only on the job that the player sa
 
   // A window can be overtaken if it misses a save, or while it's asking a question.
   is_heard = move is :print_anyway | :start_again and each(false, true)
-  var theirs = Visit(:shed, Faults { slack_across: 5 })
-  _ = theirs.buy_test(Route.centered(Shape.arch.walls()))
-  text = json.fill(`{"visits": [["shed", ?]]}`, theirs)
-  tab.store(:local, "crooked-house", text, is_heard: is_heard)
+  theirs = visit_after(:shed, Faults { slack_across: 5 }, [Route.centered(Shape.arch.walls())])
+  save(tab, saved_game([theirs]), is_heard: is_heard)
 
   tab.click(button)
-  now = json.decode<Progress>(tab.stored(:local, "crooked-house") else panic("nothing is saved"))
+  now = json.decode<Progress>(saved(tab) else panic("nothing is saved"))
   expect now.visit(:shed) == theirs and tab.is_visible("22 of 30 left")
   expect tab.is_visible("Another window has changed this job, so nothing was done.")
 }
@@ -82,7 +76,7 @@ test "a key that's still held from somewhere else saves nothing, whichever contr
   tab = open_shed()
   tab.click("Hairpin")
   tab.press_in("North–south slack", "right")
-  before = tab.stored(:local, "crooked-house")
+  before = saved(tab)
 
   controls: List<Text> = [
     css("#bed"), "Print test for 8", "East–west slack", "North–south slack", "Print the cottage",
@@ -96,7 +90,7 @@ test "a key that's still held from somewhere else saves nothing, whichever contr
     tab.focus(control)
     for _ in 0..2 { tab.key_repeat(key) }
     tab.key_up(key)
-    expect tab.stored(:local, "crooked-house") == before
+    expect saved(tab) == before
     if tab.is_visible(role(:dialog)) { tab.press("escape") }
     tab.click("Hairpin")
   }
@@ -107,15 +101,15 @@ test "a move that's refused isn't made by the same key's repeat" {
   move = each(Move.all)
   tab = open_shed()
   button = prepare(tab, move)
-  theirs = json.fill(`{"visits": [["shed", ?]]}`, Visit(:shed, Faults { slack_across: 5 }))
+  theirs = saved_game([Visit(:shed, Faults { slack_across: 5 })])
   tab.focus(if move == :print_test { each(button, css("#bed")) } else { button })
-  tab.store(:local, "crooked-house", theirs, is_heard: false)
+  save(tab, theirs, is_heard: false)
 
   tab.key_down("enter")
-  before = tab.stored(:local, "crooked-house")
+  before = saved(tab)
   for _ in 0..4 { tab.key_repeat("enter") }
   tab.key_up("enter")
-  expect tab.stored(:local, "crooked-house") == before and tab.is_visible("30 of 30 left")
+  expect saved(tab) == before and tab.is_visible("30 of 30 left")
 }
 
 test "a damaged job starts afresh, and the stars and the other jobs are kept" {
@@ -125,9 +119,9 @@ test "a damaged job starts afresh, and the stars and the other jobs are kept" {
   tab.click("Print the cottage")
   tab.click("Next: Skew-Whiff Lodge")
 
-  text = tab.stored(:local, "crooked-house") else panic("nothing is saved")
+  text = saved(tab) else panic("nothing is saved")
   damaged = text.replace(`"concrete":24`, `"concrete":23`)
-  tab.store(:local, "crooked-house", damaged)
+  save(tab, damaged)
   tab.reload()
   expect tab.is_visible("24 of 24 left") and tab.stored(:local, "crooked-house.replaced") == damaged
   tab.click("The lane")
@@ -142,13 +136,6 @@ const old_barn = `["barn",{"job":"barn","faults":{"slack_across":3,"slack_along"
   + `"moves":["east","north"]}],"dials":{"slack_across":1,"slack_along":0,"skew":0,`
   + `"slip_across":0,"slip_along":0,"gearing":0},"attempts":[]}]`
 
-fn open_saved(text: Str, address: Str) -> BrowserTab {
-  tab = open_blank_tab()
-  tab.store(:local, "crooked-house", text)
-  tab.visit(address)
-  tab
-}
-
 test "a saved call-out whose test breaks its site's rules gets a new printer, and no more" {
   (x, wall, left) = each(
     (4, Wall(:east, 3), "33 of 36 left"),
@@ -158,14 +145,13 @@ test "a saved call-out whose test breaks its site's rules gets a new printer, an
 
   route = Route.from_walls(Peg { x, y: 3 }, [wall])
   orchard = json.fill(
-    `{"job": "orchard", "faults": ?, "concrete": ?, "tests": [?], "dials": {}, "attempts": []}`,
+    `["orchard", {"job": "orchard", "faults": ?, "concrete": ?, "tests": [?], "dials": {}, "attempts": []}]`,
     orchard_faults,
     36 - route.length(),
     route,
   )
 
-  best = `[["orchard", 2], ["shed", 3]]`
-  text = "\{\"visits\": [[\"orchard\", {orchard}], {old_barn}], \"best\": {best}}"
+  text = saved_game([], best: [(:orchard, 2), (:shed, 3)], as_written: [orchard, old_barn])
   tab = open_saved(text, "/?job=orchard")
   expect tab.is_visible(left) and tab.is_visible("Test 1") == (left == "33 of 36 left")
   tab.click("The lane")
@@ -176,7 +162,7 @@ test "a saved call-out whose test breaks its site's rules gets a new printer, an
 }
 
 test "a game from before the call-outs opens whole, and the barn plays as it did" {
-  tab = open_saved("\{\"visits\":[{old_barn}],\"best\":[[\"shed\",3]]}", "/")
+  tab = open_saved(saved_game([], best: [(:shed, 3)], as_written: [old_barn]), "/")
   expect tab.texts(css(".job:has([aria-label='3 of 3 stars']) h3")) == ["1. The Potting Shed"]
   expect tab.count(css("[aria-label='Call-outs'] [aria-label='0 of 3 stars']")) == 9
 

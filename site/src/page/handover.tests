@@ -1,5 +1,7 @@
-import test_tabs { BrowserTab, css, open_blank_tab, open_tab, role, wait }
-import ./helpers { draw, folly_path, open_job, print_path, readings, set_dials, severe_faults }
+import test_tabs { BrowserTab, css, open_tab, role, wait }
+import ./helpers {
+  draw, folly_path, open_job, print_path, readings, saved, set_dials, severe_faults,
+}
 import ../rules/faults { Faults }
 import ../rules/jobs { Job }
 
@@ -48,9 +50,8 @@ fn play_lodge_by_its_readings(tab: BrowserTab) {
 }
 
 test "in a new game, the lodge can be played to three stars by its readings alone" {
-  tab = open_blank_tab()
+  tab = open_tab("/")
   tab.set_reduced_motion(true)
-  tab.visit("/")
   tab.click(css("h3", text: "2. Skew-Whiff Lodge"))
   play_lodge_by_its_readings(tab)
 }
@@ -202,12 +203,12 @@ test "a call-out shows the expert's path only while its printer's cottage stands
 
   tab.click("Print the cottage")
   expect tab.is_visible(role(:img, "3 of 3 stars"))
-  before = tab.stored(:local, "crooked-house")
+  before = saved(tab)
   tab.click("See the expert’s path")
   expect tab.is_visible(role(:img, "The expert’s path on the site"))
   expect tab.texts(css("dialog strong")) == ["south 2, east 5, south 1, west 1"]
   tab.click("Close")
-  expect tab.stored(:local, "crooked-house") == before
+  expect saved(tab) == before
 
   tab.click("Play again, with faults drawn afresh")
   expect tab.is_visible("36 of 36 left") and not tab.is_visible("See the expert’s path")

@@ -2,6 +2,7 @@ import json
 import test_tabs { BrowserTab, css, open_blank_tab }
 import ../rules/faults { Faults }
 import ../rules/jobs { Job }
+import ../rules/route { Route }
 import ../rules/visit { Visit }
 
 pub const barn_faults = Faults { slack_across: 3, slip_across: 2 }
@@ -32,23 +33,51 @@ pub const severe_faults = Faults {
   gearing: 2,
 }
 
-// Opens a job whose printer has these faults, in a browser that skips animations.
-pub fn open_job(job: Job, faults: Faults) -> BrowserTab { visit_job(open_blank_tab(), job, faults) }
+// A visit at which these tests have been paid for.
+pub fn visit_after(job: Job, faults: Faults, tests: [Route]) -> Visit {
+  var visit = Visit(job, faults)
+  for route in tests {
+    if not visit.buy_test(route) { panic("a test was refused") }
+  }
+
+  visit
+}
+
+// The text of a saved game. `as_written` are more visits, each with its job's name, for those that
+// are damaged or come from an older version.
+pub fn saved_game(visits: [Visit], best: [(Job, Int)] = [], as_written: [Text] = []) -> Text {
+  entries = visits.map(visit => json.encode((visit.job, visit))) + as_written
+  "\{\"visits\": [{entries.join(", ")}], \"best\": {json.encode(best)}}"
+}
+
+// Saves a game as another window would. A tab that's frozen in the background doesn't hear of it.
+pub fn save(tab: BrowserTab, game: Str, is_heard: Bool = true) {
+  tab.store(:local, "crooked-house", game, is_heard: is_heard)
+}
+
+pub fn saved(tab: BrowserTab) -> Text? { tab.stored(:local, "crooked-house") }
+
+// Goes to an address with this game saved, in a browser that skips animations.
+fn load(tab: BrowserTab, game: Str, address: Str) -> BrowserTab {
+  tab.set_reduced_motion(true)
+  save(tab, game)
+  tab.visit(address)
+  tab
+}
+
+pub fn open_saved(game: Str, address: Str) -> BrowserTab { load(open_blank_tab(), game, address) }
+
+// Opens a job whose printer has these faults.
+pub fn open_job(job: Job, faults: Faults) -> BrowserTab {
+  open_saved(saved_game([Visit(job, faults)]), "/?job={job.name}")
+}
 
 // The same on a touch screen of this size.
 pub fn open_phone(job: Job, faults: Faults, width: Int, height: Int) -> BrowserTab {
   tab = open_blank_tab()
   tab.add_touch_screen()
   tab.resize(width, height)
-  visit_job(tab, job, faults)
-}
-
-fn visit_job(tab: BrowserTab, job: Job, faults: Faults) -> BrowserTab {
-  tab.set_reduced_motion(true)
-  saved = json.fill(`{"visits": [[?, ?]]}`, job, Visit(job, faults))
-  tab.store(:local, "crooked-house", saved)
-  tab.visit("/?job={job.name}")
-  tab
+  load(tab, saved_game([Visit(job, faults)]), "/?job={job.name}")
 }
 
 pub fn open_shed() -> BrowserTab { open_job(:shed, Faults { slack_along: 2 }) }

@@ -1,6 +1,7 @@
 import test_tabs { BrowserTab, css, open_tab, wait }
 import ./helpers {
-  advice, draw, folly_path, only_text, open_barn, open_job, orchard_faults, print_shape, tested,
+  advice, draw, folly_path, only_text, open_barn, open_job, orchard_faults, print_shape, saved,
+  tested,
 }
 import ../rules/faults { Faults }
 
@@ -14,7 +15,7 @@ fn line(tab: BrowserTab) -> Text { only_text(tab, ".will-test[role=status]") }
 
 test "the line follows the keys, Undo and Clear, and costs and saves nothing" {
   tab = open_job(:lodge, Faults { slack_across: 3, skew: -1 })
-  saved = tab.stored(:local, "crooked-house")
+  before = saved(tab)
   expect line(tab) == ""
   draw(tab, "right")
   expect line(tab) == no_dial
@@ -26,7 +27,7 @@ test "the line follows the keys, Undo and Clear, and costs and saves nothing" {
   expect line(tab) == "Will test: Skew"
   tab.click("Clear")
   expect line(tab) == "" and tab.is_visible("24 of 24 left")
-  expect tab.stored(:local, "crooked-house") == saved
+  expect saved(tab) == before
 }
 
 test "the line ignores the dials and hovering, and leaves out what's already tested" {

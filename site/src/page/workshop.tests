@@ -1,6 +1,7 @@
 import test_tabs { css, open_tab, role }
 import ./helpers {
-  advice, draw, open_job, open_shed, print_shape, readings, set_dials, severe_faults,
+  advice, draw, open_job, open_shed, print_shape, readings, save, saved, saved_game, set_dials,
+  severe_faults,
 }
 import ../rules/faults { Faults }
 
@@ -41,14 +42,14 @@ test "a new printer has faults of its own" {
     gearing: 1,
   })
 
-  var saved = Set<Text?>()
+  var games = Set<Text?>()
   for _ in 0..3 {
     tab.click("New printer")
     tab.click("Start again")
-    saved.add(tab.stored(:local, "crooked-house"))
+    games.add(saved(tab))
   }
 
-  expect saved.size == 3
+  expect games.size == 3
 }
 
 test "playing another job, and sending for its new printer, leaves the first as it was" {
@@ -112,7 +113,7 @@ test "a job can be finished with no concrete left" {
 
 test "a saved game that can't be read gives way to a new one" {
   tab = open_shed()
-  tab.store(:local, "crooked-house", `{"visits": [["shed", {"concrete": 999}]]}`)
+  save(tab, saved_game([], as_written: [`["shed", {"concrete": 999}]`]))
   tab.reload()
   expect tab.is_visible("30 of 30 left")
 }

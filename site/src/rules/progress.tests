@@ -110,6 +110,12 @@ test "damage to one job's visit or stars loses nothing else" (
 
 expect Progress.read(json.encode(whole_game)) == whole_game
 
+test "a saved game needn't have both its parts" {
+  expect Progress.read(`{"best": [["barn", 2]]}`)?.best_stars(:barn) == 2
+  text = json.fill(`{"visits": [["shed", ?]]}`, played(1, []))
+  expect Progress.read(text)?.visit(:shed) == played(1, [])
+}
+
 test "a visit that's saved under another job's name is left out" {
   text = json.fill(`{"visits": [["barn", ?]], "best": [["barn", 2]]}`, played(1, []))
   kept = Progress.read(text) else Progress()
