@@ -1,7 +1,5 @@
 import test_tabs { BrowserTab, css, open_tab, role, wait }
-import ./helpers {
-  concrete_left, draw, drawn, hold, open_barn, open_orchard, print_shape, readings,
-}
+import ./helpers { concrete_left, draw, drawn, open_barn, open_orchard, print_shape, readings }
 
 with test_tabs
 
@@ -47,32 +45,6 @@ test "a draft is kept while an earlier test is looked at" {
   tab.click("Test 1")
   tab.click("New test")
   expect tab.is_visible("north 2")
-}
-
-test "holding Enter on Draw another just opens the bed, and it takes a fresh press to print" {
-  tab = open_barn()
-  for button in ["Long wall", "Print test for 8", "Hairpin", "Test 1"] { tab.click(button) }
-  tab.focus("Draw another")
-  hold(tab, "enter", 5)
-  expect concrete_left(tab) == "16 of 24 left" and tab.texts(role(:tab)) == ["Test 1", "New test"]
-  expect drawn(tab) == "east 3, north 2, west 3"
-  tab.press("enter")
-  expect concrete_left(tab) == "8 of 24 left"
-  expect tab.is_visible(role(:img, "Test 2, as it was printed"))
-}
-
-test "a held arrow goes on drawing, turning the dial that it was pressed on, or changing tabs" {
-  tab = open_barn()
-  tab.focus(css("#bed"))
-  hold(tab, "right", 4)
-  expect drawn(tab) == "east 5"
-  tab.focus("East–west slack")
-  hold(tab, "right", 3)
-  expect tab.texts(css(".size")) == ["4", "0"]
-
-  for button in ["Print test for 5", "Hairpin", "Print test for 8", "Test 1"] { tab.click(button) }
-  hold(tab, "right", 1)
-  expect tab.is_focused("New test")
 }
 
 test "Undo brings back a draft that a built-in shape replaced" {

@@ -1,10 +1,10 @@
 // How the floor is laid out on phones and in small windows.
 import random
-import test_tabs { BrowserTab, css, role, wait }
+import test_tabs { BrowserTab, css, open_tab, role, wait }
 import ./helpers {
   barn_faults, draw, drawn, folly_faults, folly_path, is_on_screen, manor_faults, open_barn,
-  open_job, open_phone, open_tested_folly, print_path, save, saved_game, scroll_to_foot, scrolled,
-  set_dials, swipe, visit_after,
+  open_job, open_phone, open_tested_folly, print_path, print_shape, save, saved_game,
+  scroll_to_foot, scrolled, set_dials, severe_faults, swipe, visit_after,
 }
 import ../pictures/bed { Frame }
 import ../pictures/sketch { Dot }
@@ -288,11 +288,110 @@ test "whatever is done on a phone, the dials have the right test beside them, na
   }
 }
 
-// Whether the target and the whole picture, with its name, are on the screen and clear of each
-// other.
+test "every screen fits a phone, and the test stays in view while a dial is turned" {
+  tab = open_tab("/")
+  tab.resize(360, 740)
+  expect not tab.overflows_horizontally(css("html"))
+
+  // The folly has the longest gauge of concrete.
+  tab.visit("/?job=folly")
+  expect not tab.overflows_horizontally(css("html"))
+  expect not tab.overflows_horizontally(css(".hopper"))
+
+  tab.visit("/?job=manor")
+  print_shape(tab, "Hairpin")
+  wait(3s)
+  tab.scroll_by(css("html"), 0.0, 600.0)
+  expect tab.bounding_box(css(".specimen")).y == 0.0
+  expect not tab.overflows_horizontally(css("html"))
+
+  tab.click("Print the cottage")
+  tab.click("Print anyway")
+  tab.click("Skip to the end")
+  expect not tab.overflows_horizontally(css("html"))
+}
+
+// The manor in a narrow window, where the test's picture stays at the top as the page scrolls.
+fn narrow_manor(width: Int, height: Int) -> BrowserTab {
+  tab = open_tab("/?job=manor")
+  tab.resize(width, height)
+  print_shape(tab, "Hairpin")
+  wait(3s)
+  tab
+}
+
+fn is_focus_in_view(tab: BrowserTab) -> Bool {
+  (focused, picture) = (tab.bounding_box(css(":focus")), tab.bounding_box(css(".exhibit")))
+  focused.y >= picture.y + picture.height
+}
+
+test "a dial that's reached by Shift+Tab isn't hidden behind the test's picture" {
+  tab = narrow_manor(360, 740)
+  tab.focus("Print the cottage")
+  tab.scroll_by(css("html"), 0.0, 2000.0)
+  for _ in 0..3 { tab.press("shift+tab") }
+  expect tab.is_focused("East–west slip") and is_focus_in_view(tab)
+}
+
+test "no control that the keys reach is hidden behind the test's picture" {
+  set_time_limit(120s)
+  (width, height) = each((320, 600), (590, 600))
+  tab = narrow_manor(width, height)
+  tab.focus("Print the cottage")
+  tab.scroll_by(css("html"), 0.0, 2000.0)
+
+  // There are six dials and five shapes on the way back.
+  for _ in 0..12 {
+    tab.press("shift+tab")
+    expect is_focus_in_view(tab)
+  }
+
+  expect tab.is_focused("Draw another")
+}
+
+// Scrolls the target to the foot of the window, and says whether it and the whole picture, with its
+// name, are then on the screen and clear of each other.
 fn shows_with_picture(tab: BrowserTab, target: Str, width: Int, height: Int) -> Bool {
+  scroll_to_foot(tab, target, height)
+  (box, picture) = (tab.bounding_box(target), tab.bounding_box(css(".exhibit")))
   [target, css(".specimen"), picker].all(it => is_on_screen(tab, it, width, height))
-    and not tab.bounding_box(target).overlaps(tab.bounding_box(css(".exhibit")))
+    and [box, picture].all(it => 0.0 <= it.y <= F64(height) - it.height)
+    and not box.overlaps(picture)
+}
+
+test "on any phone, either way up, the printed test is in view at every dial" {
+  set_time_limit(120s)
+  (width, height) = each((390, 800), (320, 480), (800, 390), (568, 320))
+  tab = open_job(:folly, severe_faults)
+  tab.resize(width, height)
+  draw(tab, folly_path)
+  draw(tab, "enter")
+  if each(false, true) { tab.click("Draw another") }
+
+  for fault in Fault.all { expect shows_with_picture(tab, fault.title, width, height) }
+  picture = tab.bounding_box(role(:img, "Test 1, as it was printed"))
+  tab.type("Wrong gear", "2")
+  expect tab.bounding_box(css(".specimen")) == picture
+
+  for target in [css(".advice"), "Print the cottage", css(".tape td", text: "1F")] {
+    expect shows_with_picture(tab, target, width, height)
+  }
+
+  expect not tab.overflows_horizontally(css("html"))
+}
+
+test "while a path is drawn, only a narrow window shows the latest test too, until a new printer" {
+  tab = narrow_manor(390, 800)
+  for button in ["Arch", "Print test for 8", "Draw another"] { tab.click(button) }
+  latest = role(:img, "Test 2, as it was printed")
+  for width in [1280, 390] {
+    resize(tab, width, 800)
+    expect tab.is_visible(latest) == (width == 390) and tab.is_visible(css("#bed"))
+  }
+
+  tab.click("New printer")
+  tab.click("Start again")
+  expect tab.count(css(".specimen")) == 0 and tab.is_visible(css("#bed"))
 }
 
 // Whether the picture is at least half as wide or half as tall as the window, and isn't squashed.
@@ -315,7 +414,6 @@ test "in a small window, each dial is turned beside a picture that's large enoug
   }
 
   for target in [css(".advice"), "Print the cottage", css(".tape td", text: "1F")] {
-    scroll_to_foot(tab, target, height)
     expect shows_with_picture(tab, target, width, height)
   }
 }
@@ -335,7 +433,6 @@ test "in any window from 320 by 256 to 960 wide, a large enough picture is in vi
       resize(tab, width, height)
       expect is_large_enough(tab, width, height) and not tab.overflows_horizontally(css("html"))
       for dial in [dials[0], dials[dials.size - 1]] {
-        scroll_to_foot(tab, dial.title, height)
         expect shows_with_picture(tab, dial.title, width, height)
       }
     }

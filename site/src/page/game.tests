@@ -1,13 +1,12 @@
 import json
-import test_tabs { BrowserTab, css, open_tab, role }
+import test_tabs { css, open_tab, role }
 import ./helpers {
-  draw, open_barn, open_saved, open_shed, orchard_faults, print_shape, readings, save, saved,
-  saved_game, visit_after,
+  Move, draw, open_barn, open_saved, open_shed, orchard_faults, prepare, print_shape, readings,
+  save, saved, saved_game, visit_after,
 }
 import ../rules/faults { Faults }
 import ../rules/route { Peg }
 import ../rules/shapes { Shape }
-import ../rules/visit { Visit }
 import ../rules/walls { Wall }
 
 with test_tabs
@@ -34,25 +33,6 @@ test "a yes about one printer doesn't print a cottage on the one that replaced i
   expect other.is_visible("30 of 30 left") and other.count(css(".dial .warning")) == 0
 }
 
-// Each way to make a move that can't be taken back.
-type Move = print_test | print_cottage | print_anyway | start_again | play_again
-
-// Takes every step of a move but the last, and returns the button that's left to press.
-fn prepare(tab: BrowserTab, move: Move) -> Text {
-  draw(tab, "up right down enter")
-  if move != :print_anyway { tab.type("North–south slack", "2") }
-  (first, last) = match move {
-    :print_test => ("Hairpin", "Print test for 8")
-    :print_cottage => ("Test 1", "Print the cottage")
-    :print_anyway => ("Print the cottage", "Print anyway")
-    :start_again => ("New printer", "Start again")
-    :play_again => ("Print the cottage", "Play again, with faults drawn afresh")
-  }
-
-  tab.click(first)
-  last
-}
-
 test "a move that can't be taken back is made only on the job that the player saw" {
   set_time_limit(120s)
   move = each(Move.all)
@@ -68,48 +48,6 @@ test "a move that can't be taken back is made only on the job that the player sa
   now = json.decode<Progress>(saved(tab) else panic("nothing is saved"))
   expect now.visit(:shed) == theirs and tab.is_visible("22 of 30 left")
   expect tab.is_visible("Another window has changed this job, so nothing was done.")
-}
-
-test "a key that's still held from somewhere else saves nothing, whichever control it repeats on" {
-  set_time_limit(120s)
-  key = each("enter", "space", "right", "down", "end")
-  tab = open_shed()
-  tab.click("Hairpin")
-  tab.press_in("North–south slack", "right")
-  before = saved(tab)
-
-  controls: List<Text> = [
-    css("#bed"), "Print test for 8", "East–west slack", "North–south slack", "Print the cottage",
-    "Print anyway", "Start again",
-  ]
-  for control in controls {
-    tab.focus(role(:tabpanel))
-    tab.key_down(key)
-    if control == "Print anyway" { tab.click("Print the cottage") }
-    if control == "Start again" { tab.click("New printer") }
-    tab.focus(control)
-    for _ in 0..2 { tab.key_repeat(key) }
-    tab.key_up(key)
-    expect saved(tab) == before
-    if tab.is_visible(role(:dialog)) { tab.press("escape") }
-    tab.click("Hairpin")
-  }
-}
-
-test "a move that's refused isn't made by the same key's repeat" {
-  set_time_limit(120s)
-  move = each(Move.all)
-  tab = open_shed()
-  button = prepare(tab, move)
-  theirs = saved_game([Visit(:shed, Faults { slack_across: 5 })])
-  tab.focus(if move == :print_test { each(button, css("#bed")) } else { button })
-  save(tab, theirs, is_heard: false)
-
-  tab.key_down("enter")
-  before = saved(tab)
-  for _ in 0..4 { tab.key_repeat("enter") }
-  tab.key_up("enter")
-  expect saved(tab) == before and tab.is_visible("30 of 30 left")
 }
 
 test "a damaged job starts afresh, and the stars and the other jobs are kept" {

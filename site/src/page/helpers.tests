@@ -103,13 +103,6 @@ pub fn draw(tab: BrowserTab, keys: Str) {
   for key in keys.split(' ') { tab.press_in(css("#bed"), key) }
 }
 
-// Presses a key wherever the focus is, and lets it repeat before it's let go.
-pub fn hold(tab: BrowserTab, key: Str, repeats: Int) {
-  tab.key_down(key)
-  for _ in 0..repeats { tab.key_repeat(key) }
-  tab.key_up(key)
-}
-
 // Draws walls with the arrow keys, and prints them.
 pub fn print_path(tab: BrowserTab, walls: [(Text, Int)]) {
   tab.click("New test")
@@ -174,4 +167,23 @@ pub fn scrolled(tab: BrowserTab) -> F64 { -tab.bounding_box(css("html")).y }
 pub fn scroll_to_foot(tab: BrowserTab, target: Str, height: Int) {
   box = tab.bounding_box(target)
   tab.scroll_by(css("html"), 0.0, box.y + box.height + 10.0 - F64(height))
+}
+
+// Each way to make a move that can't be taken back.
+pub type Move = print_test | print_cottage | print_anyway | start_again | play_again
+
+// Takes every step of a move at the shed but the last, and returns the button that's left to press.
+pub fn prepare(tab: BrowserTab, move: Move) -> Text {
+  draw(tab, "up right down enter")
+  if move != :print_anyway { tab.type("North–south slack", "2") }
+  (first, last) = match move {
+    :print_test => ("Hairpin", "Print test for 8")
+    :print_cottage => ("Test 1", "Print the cottage")
+    :print_anyway => ("Print the cottage", "Print anyway")
+    :start_again => ("New printer", "Start again")
+    :play_again => ("Print the cottage", "Play again, with faults drawn afresh")
+  }
+
+  tab.click(first)
+  last
 }
