@@ -5,10 +5,10 @@ import extra/undo
 import widgets/tabs
 import ./drawing { Drawing }
 import ./game
+import ./layout
 import ./picture { Picture }
 import ./playback
 import ./will_test { WillTest }
-import ../pictures/sketch { Dot }
 import ../pictures/specimen
 import ../rules/evidence { Survey }
 import ../rules/route { Route }
@@ -17,26 +17,6 @@ import ../rules/visit { Visit }
 import ../rules/walls
 
 type Tab = printed(Size) | draft
-
-// The sizes of the pictures. A window `is_narrow` if the dials can't be beside the bed, and it
-// `is_sideways` if the bed's own buttons have to be, since there's no room for them below it.
-data Layout { bed: Dot, specimen: Dot, is_narrow: Bool, is_sideways: Bool }
-
-// A phone gets smaller pictures, so that their labels stay large enough to read. Sideways, it shows
-// them at about half its width.
-fn Layout.of_window() -> Layout {
-  (small, large) = (Dot(400.0, 320.0), Dot(760.0, 460.0))
-  (width, height) = Window.size()
-  is_narrow = Window.matches_media("(max-width: 60rem)")
-  is_sideways = Window.matches_media("(min-width: 35rem) and (orientation: landscape)")
-    and (is_narrow or Window.matches_media("(max-height: 35rem)"))
-  Layout {
-    bed: if width < 600 or is_sideways { small } else { large },
-    specimen: if width < 600 or (is_narrow and width > height) { small } else { large },
-    is_narrow,
-    is_sideways,
-  }
-}
 
 // `printed` is how much of the newest test is down, from 0 to 1.
 pub view Bench(
@@ -47,7 +27,6 @@ pub view Bench(
   edit history: undo.History<Route?>,
   edit printed: F64,
 ) {
-  var layout = Layout.of_window()
   var tab_row: HTMLElement? = none
   var chosen: Tab = if visit.tests.is_empty() { :draft } else { :printed(visit.tests.size - 1) }
 
@@ -59,13 +38,6 @@ pub view Bench(
 
   // Another window may have sent for a new printer, which takes the tests away.
   live shown = if @all_tabs.has(@chosen) { @chosen } else { Tab.draft }
-
-  task follow_window {
-    loop {
-      await Window.wait_for(["resize"])
-      @layout = Layout.of_window()
-    }
-  }
 
   task keep_tab_in_sight {
     restart on @shown, @all_tabs, @tab_row
@@ -109,7 +81,7 @@ pub view Bench(
       @picked = none
 
       // Sideways, the bed and its buttons need the whole height of the window.
-      if @layout.is_sideways { Window.scroll_to("bed") }
+      if layout.current.buttons == :beside_bed { Window.scroll_to("bed") }
     }
 
     @chosen = tab
@@ -131,13 +103,16 @@ pub view Bench(
         }
       }
     </tabs.Tabs>
-    <tabs.Panel id="tests" class.sideways={@layout.is_sideways and @shown == :draft}>
+    <tabs.Panel
+      id="tests"
+      class.sideways={layout.current.buttons == :beside_bed and @shown == :draft}
+    >
       match @shown {
         :draft => {
           <Drawing
             draft={edit @draft}
             history={edit @history}
-            size={@layout.bed}
+            size={layout.bed_size}
             site={@site}
             concrete={visit.concrete}
             on.print={print_draft()}
@@ -151,7 +126,6 @@ pub view Bench(
             surveys={surveys}
             index={i}
             printed={@printed}
-            layout={@layout}
             on.pick={show(:printed(value))}
           />
           <div class="toolbar">
@@ -188,13 +162,12 @@ pub view Bench(
 
   // The dials need a test beside them even while the bed is open. A new printer may have taken away
   // the one that was picked.
-  if @layout.is_narrow and @shown == :draft and not surveys.is_empty() {
+  if layout.is_narrow and @shown == :draft and not surveys.is_empty() {
     <Specimen
       visit={visit}
       surveys={surveys}
       index={min(@picked else surveys.size, surveys.size - 1)}
       printed={@printed}
-      layout={@layout}
       on.pick={@picked = value}
     />
   }
@@ -212,21 +185,14 @@ fn reveal_chosen_tab(row: HTMLElement) {
 
 // In a narrow window the picture leaves the tabs behind, so it has a name of its own, which can be
 // switched to another test's.
-view Specimen(
-  visit: Visit,
-  surveys: List<Survey>,
-  index: Size,
-  printed: F64,
-  layout: Layout,
-  on.pick: Size,
-) {
+view Specimen(visit: Visit, surveys: List<Survey>, index: Size, printed: F64, on.pick: Size) {
   live done = if index == surveys.size - 1 { printed } else { 1.0 }
 
   <div class="exhibit">
     <Picture
       class="bed specimen"
       sketch={specimen.draw(
-        layout.specimen,
+        layout.specimen_size,
         visit.tests[index].start,
         surveys[index],
         visit.dials,
