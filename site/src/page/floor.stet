@@ -4,6 +4,10 @@ import extra/undo
 import widgets/dialog
 import ./bench { Bench }
 import ./dials { Dials }
+import ./exhibit { Exhibit }
+import ./game
+import ./playback
+import ./selection { Selection }
 import ./tape { Tape }
 import ./words
 import ../rules/evidence
@@ -16,18 +20,42 @@ var drafts = List<Route?>.filled(Job.all.size, none)
 var histories = List.filled(Job.all.size, undo.History<Route?>.new())
 
 pub view Floor(visit: Visit, on.build: Visit) {
-  var printed = 1.0
+  var selected = Selection(visit.tests.size)
+
+  // How much of the newest test is down, from 0 to 1.
+  var poured = 1.0
+
   live surveys = evidence.surveys(visit)
   live job = visit.job
+  live count = visit.tests.size
+  live tab = @selected.tab(@count)
+  live pictured = @selected.pictured(@count)
 
   // A new printer takes away a test that's still printing.
-  live is_printing = @printed < 1.0 and not @surveys.is_empty()
+  live is_printing = @poured < 1.0 and not @surveys.is_empty()
 
   // A test says nothing until it has finished printing.
   live read_count = if @is_printing { @surveys.size - 1 } else { @surveys.size }
   live read: List<evidence.Survey> = @surveys[..@read_count]
   live known = evidence.weigh(@job, @read)
   live doubt = evidence.doubt(@job, @read, @known, visit.dials)
+
+  fn print_draft() {
+    slot = Int(@job)
+    route = @drafts[slot] else return
+    index = game.buy_test(visit, route) else return
+    @drafts[slot] = none
+    @histories[slot].clear()
+    @selected.open(:test(index), index + 1)
+    Window.focus("draw-another")
+    pour(route.length())
+  }
+
+  action pour(squares: Size) {
+    restart if running
+
+    await playback.play(1.2 + 0.1 * F64(squares), share => @poured = share)
+  }
 
   action ask_to_build() {
     skip if running
@@ -53,10 +81,22 @@ pub view Floor(visit: Visit, on.build: Visit) {
       visit={visit}
       surveys={@surveys}
       is_printing={@is_printing}
+      tab={@tab}
       draft={edit @drafts[Int(@job)]}
       history={edit @histories[Int(@job)]}
-      printed={edit @printed}
-    />
+      on.open={@selected.open(value, @count)}
+      on.print={print_draft()}
+    >
+      if @pictured is some(index) {
+        <Exhibit
+          visit={visit}
+          surveys={@surveys}
+          index={index}
+          poured={@poured}
+          on.pick={@selected.switch_picture(value, @count)}
+        />
+      }
+    </Bench>
     <aside>
       <Hopper visit={visit}/>
       <Dials visit={visit} known={@known} doubt={@doubt} is_printing={@is_printing}>
