@@ -13,8 +13,8 @@ import ../rules/shapes { Shape }
 import ../rules/visit { Visit }
 import ../rules/walls
 
-// `children` are a printed test's picture. It's on that test's tab, and in a narrow window it also
-// follows the bench while the draft is open, since the dials always need a test beside them.
+// `children` are the picture of a printed test, if there is one. It's on that test's tab, or after
+// the bench while the draft is open.
 pub view Bench(
   visit: Visit,
   surveys: List<Survey>,
@@ -27,7 +27,7 @@ pub view Bench(
   children: view(),
 ) {
   live site = visit.job.site()
-  live has_buttons_beside = layout.current.buttons == :beside_bed
+  live has_buttons_beside = layout.current.has_buttons_beside_bed
 
   fn open(next: Tab) {
     // Side by side, the bed and its buttons need the whole height of the window.
@@ -49,12 +49,15 @@ pub view Bench(
 
   <section class="panel bench" aria-label="Tests">
     <TabRow id="tests" test_count={visit.tests.size} selected={tab} on.select={open(value)}/>
-    <tabs.Panel id="tests" class.sideways={@has_buttons_beside and tab == :draft}>
+    <tabs.Panel
+      id="tests"
+      class={if @has_buttons_beside and tab == :draft { "side-by-side" } else { "stacked" }}
+    >
       if tab == :draft {
         <Drawing
           draft={edit @draft}
           history={edit @history}
-          size={layout.bed_size}
+          size={layout.current.bed}
           site={@site}
           concrete={visit.concrete}
           on.print={on.print()}
@@ -93,7 +96,7 @@ pub view Bench(
       }
     </div>
   </section>
-  if layout.is_narrow and tab == :draft { children() }
+  if tab == :draft { children() }
 }
 
 view PrintButton(visit: Visit, draft: Route?, on.print) {

@@ -13,7 +13,7 @@ pub view Exhibit(visit: Visit, surveys: List<Survey>, index: Size, poured: F64, 
     <Picture
       class="bed specimen"
       sketch={specimen.draw(
-        layout.specimen_size,
+        layout.current.specimen,
         visit.tests[index].start,
         surveys[index],
         visit.dials,
@@ -25,7 +25,7 @@ pub view Exhibit(visit: Visit, surveys: List<Survey>, index: Size, poured: F64, 
     />
     // In a narrow window the picture leaves the tabs behind, so it has a name of its own, which can
     // be switched to another test's.
-    if layout.is_narrow {
+    if layout.current.is_narrow {
       <select aria-label="Test in the picture" value={index + 1} on.change={on.pick(value - 1)}>
         for number in 1..=surveys.size { <option value={number}>"Test {number}"</option> }
       </select>

@@ -6,6 +6,7 @@ import ./bench { Bench }
 import ./dials { Dials }
 import ./exhibit { Exhibit }
 import ./game
+import ./layout
 import ./playback
 import ./selection { Selection }
 import ./tape { Tape }
@@ -29,7 +30,13 @@ pub view Floor(visit: Visit, on.build: Visit) {
   live job = visit.job
   live count = visit.tests.size
   live tab = @selected.tab(@count)
-  live pictured = @selected.pictured(@count)
+
+  // In a narrow window, the dials need a test beside them even while the draft is open.
+  live pictured = if @tab != :draft or layout.current.is_narrow {
+    @selected.pictured(@count)
+  } else {
+    none
+  }
 
   // A new printer takes away a test that's still printing.
   live is_printing = @poured < 1.0 and not @surveys.is_empty()
@@ -75,7 +82,7 @@ pub view Floor(visit: Visit, on.build: Visit) {
     await on.build(seen)
   }
 
-  <div class="floor">
+  <div class="floor" class.drafting={@tab == :draft} class.pictured={@pictured is not none}>
     // allow(old-index): each job keeps its place in these lists.
     <Bench
       visit={visit}

@@ -149,6 +149,23 @@ test "as the window is resized, the line and the picture move, and the path stay
   }
 }
 
+test "the bed and the printed test are each drawn small in just the windows that need it" {
+  set_time_limit(120s)
+  (small, large) = (Dot(400.0, 320.0), Dot(760.0, 460.0))
+  tab = open_barn()
+  draw(tab, "right enter")
+  for (width, height, bed_size, specimen_size) in [
+    (599, 800, small, small), (600, 800, large, large), (700, 700, large, large),
+    (701, 700, small, small), (961, 560, small, large), (961, 561, large, large),
+  ] {
+    resize(tab, width, height)
+    tab.click("New test")
+    expect units(tab, css("#bed")) == bed_size
+    tab.click(role(:tab, "Test 1"))
+    expect units(tab, css(".specimen")) == specimen_size
+  }
+}
+
 // The number of the test in the picture, which has to be what its name says.
 fn pictured(tab: BrowserTab) -> Text {
   number = tab.value(picker)

@@ -1,4 +1,4 @@
-.handover { display: grid; grid-template-columns: minmax(0, 1fr) 25rem; align-items: start; gap: 1rem; }
+.handover { display: grid; align-items: start; gap: 1rem; }
 
 .verdict { display: grid; gap: 0.75rem; padding: 1.4rem; }
 .verdict h2 { font-size: 1.9rem; margin: 0; outline: none; }
@@ -19,7 +19,3 @@
 .expert header { display: flex; align-items: center; justify-content: space-between; }
 .verdict .expert h2 { font-size: 1.4rem; }
 .expert :global(canvas) { margin: 0.75rem 0; border-radius: 10px; }
-
-@media (max-width: 60rem) {
-  .handover { grid-template-columns: minmax(0, 1fr); }
-}

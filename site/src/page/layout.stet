@@ -1,55 +1,36 @@
-// The layouts of a job's screen, and the windows that get each.
+// What the window's layout asks of the views. site/layout.css lists the layouts, decides which one
+// applies, and says what each of these flags means.
+import browser
 import ../pictures/sketch { Dot }
 
-pub type DialsPlace = beside_bench | below_picture | beside_picture
+const small = Dot(400.0, 320.0)
+const large = Dot(760.0, 460.0)
 
-// Where the "Will test" line, Undo and "Print test" are.
-pub type ButtonsPlace = below_bed | beside_bed
+pub data Layout { is_narrow: Bool, has_buttons_beside_bed: Bool, bed: Dot, specimen: Dot }
 
-pub table Layout | dials: DialsPlace | buttons: ButtonsPlace | has_small_specimen: Bool {
-  wide           | :beside_bench     | :below_bed            | false
-  wide_and_short | :beside_bench     | :beside_bed           | false
-  upright        | :below_picture    | :below_bed            | false
-  cramped        | :below_picture    | :below_bed            | true
-  squarish       | :below_picture    | :beside_bed           | true
-  sideways       | :beside_picture   | :beside_bed           | true
+fn Layout.of_window() -> Layout {
+  has_buttons_beside_bed = is_flagged("--buttons-beside-bed")
+  Layout {
+    is_narrow: is_flagged("--narrow"),
+    has_buttons_beside_bed,
+    bed: if has_buttons_beside_bed or is_flagged("--small-bed") { small } else { large },
+    specimen: if is_flagged("--small-specimen") { small } else { large },
+  }
 }
 
-// A rem is 16 pixels, unless the player has chosen another size of text.
-fn Layout.of_window() -> Layout {
-  if not Window.matches_media("(max-width: 60rem)") {
-    return if Window.matches_media("(max-height: 35rem)") { :wide_and_short } else { :wide }
-  }
-
-  if Window.matches_media("(orientation: portrait)") { return :upright }
-
-  // There's no room for the bed and its buttons side by side.
-  if not Window.matches_media("(min-width: 35rem)") { return :cramped }
-
-  // Beside the dials, the picture has to have room to be half as wide as the window, or half as
-  // tall.
-  has_room = Window.matches_media("(min-width: 42rem), (min-aspect-ratio: 8/5)")
-  if has_room { :sideways } else { :squarish }
+fn is_flagged(name: Str) -> Bool {
+  window.get_computed_style(document.document_element).get_property_value(name) == "yes"
 }
 
 pub var current = Layout.of_window()
 
-// Under 600 pixels wide, any layout has small pictures.
-var is_phone = Window.size().0 < 600
-
 task follow_window {
   loop {
     await Window.wait_for(["resize"])
-    (@current, @is_phone) = (Layout.of_window(), Window.size().0 < 600)
+
+    // Measuring makes a phone finish laying out its new size before the views change. Without it,
+    // turning the phone leaves the page scrolled to another place.
+    _ = Window.size()
+    @current = Layout.of_window()
   }
 }
-
-// The dials can't be beside the bench, so the printed test goes with them.
-pub live is_narrow = @current.dials != :beside_bench
-
-// A picture is stretched to fit its place, so one that's drawn small has larger labels.
-const small = Dot(400.0, 320.0)
-const large = Dot(760.0, 460.0)
-
-pub live bed_size = if @is_phone or @current.buttons == :beside_bed { small } else { large }
-pub live specimen_size = if @is_phone or @current.has_small_specimen { small } else { large }

@@ -1,4 +1,4 @@
-// The line under the bed, which says what the path on it will test.
+// The line under or beside the bed, which says what the path on it will test.
 import ./words
 import ../rules/evidence { Survey }
 import ../rules/jobs { Job }
