@@ -6,7 +6,7 @@ import ./playback
 import ./stars { Stars }
 import ./words
 import ../pictures/bed { Frame }
-import ../pictures/site
+import ../pictures/scene
 import ../pictures/sketch { Dot }
 import ../rules/cottage { Cottage }
 import ../rules/jobs { Job }
@@ -18,7 +18,7 @@ import ../rules/visit { Visit }
 // A cottage that `is_new` is printed while the player watches.
 pub view Handover(visit: Visit, built: Cottage, is_new: Bool, on.back, on.again) {
   var done = if is_new { 0.0 } else { 1.0 }
-  live course = site.courses_laid(built, @done).ceil().to_int_clamped(1, built.courses.size)
+  live course = scene.courses_laid(built, @done).ceil().to_int_clamped(1, built.courses.size)
   live look = if @done < 1.0 {
     "being printed"
   } else if built.is_true {
@@ -37,7 +37,7 @@ pub view Handover(visit: Visit, built: Cottage, is_new: Bool, on.back, on.again)
     <div class="panel">
       <Picture
         class="bed"
-        sketch={site.draw(visit.job, built, Dot(760.0, 560.0), done: @done)}
+        sketch={scene.draw(visit.job, built, Dot(760.0, 560.0), done: @done)}
         role="img"
         aria-label="{visit.job.title}, {@look}"
       />

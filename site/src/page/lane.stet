@@ -4,7 +4,7 @@ import ./picture { Picture }
 import ./playback
 import ./stars { Stars }
 import ./words
-import ../pictures/site
+import ../pictures/scene
 import ../pictures/sketch { Dot }
 import ../rules/cottage
 import ../rules/faults { Faults }
@@ -70,7 +70,7 @@ view Hero() {
 
   <header class="hero">
     <Picture
-      sketch={site.draw(:lodge, @built, Dot(1500.0, 460.0), done: @done, middle: 0.68)}
+      sketch={scene.draw(:lodge, @built, Dot(1500.0, 460.0), done: @done, middle: 0.68)}
       role="img"
       aria-label="A giant nozzle prints a {if @built.is_true { "straight" } else { "swaying" }} cottage"
     />
@@ -100,7 +100,7 @@ view JobCard(job: Job, number: Int) {
 
   <a class="job" href="/?job={job.name}">
     <Picture
-      sketch={site.draw(job, @built, Dot(380.0, 250.0))}
+      sketch={scene.draw(job, @built, Dot(380.0, 250.0))}
       role="img"
       aria-label={if @built.is_true { "A straight cottage" } else { "A crooked cottage" }}
     />

@@ -1,4 +1,4 @@
-// Looks down on a building site from the south-east.
+// Looks down on a cottage from the south-east.
 import ./sketch { Dot }
 import ../rules/cottage { Design }
 import ../rules/printer { Spot }

@@ -1,4 +1,4 @@
-// The roof is made off site, to the plan, and is lowered onto whatever the printer has built.
+// The roof is made elsewhere, to the plan, and is lowered onto whatever the printer has built.
 import ./camera { Camera, Place, course_height }
 import ./masonry
 import ./sketch { Dot, Sketch }

@@ -1,4 +1,4 @@
-// The countryside round a building site, and the slab that the cottage stands on.
+// The countryside round a cottage, and the slab that it stands on.
 import ./camera { Camera, Place }
 import ./sketch { Dot, Sketch }
 import ../rules/cottage { Design }

@@ -16,14 +16,28 @@ pub data Design {
 
 pub const porch_depth = 2
 
-pub table design_for(job: Job) -> Design {
-  :shed or :orchard or :quarry  => Design { width: 6, depth: 5, porch_width: 3, courses: 12 }
-  :lodge or :green or :vicarage => Design { width: 7, depth: 6, porch_width: 3, courses: 14 }
-  :barn or :meadow or :farm     => Design { width: 9, depth: 5, porch_width: 2, courses: 13 }
-  :corner or :copse             => Design { width: 6, depth: 6, porch_width: 2, courses: 16 }
-  :mill or :stones              => Design { width: 6, depth: 5, porch_width: 2, courses: 19 }
-  :manor or :folly              => Design { width: 9, depth: 6, porch_width: 2, courses: 20 }
+// A style is a design, and a color of roof in pictures/scene.stet.
+pub type Style = hut | lodge | barn | townhouse | tower | mansion
+
+pub table style_for(job: Job) -> Style {
+  :shed or :orchard or :quarry  => :hut
+  :lodge or :green or :vicarage => :lodge
+  :barn or :meadow or :farm     => :barn
+  :corner or :copse             => :townhouse
+  :mill or :stones              => :tower
+  :manor or :folly              => :mansion
 }
+
+table Style.design(self) -> Design {
+  :hut       => Design { width: 6, depth: 5, porch_width: 3, courses: 12 }
+  :lodge     => Design { width: 7, depth: 6, porch_width: 3, courses: 14 }
+  :barn      => Design { width: 9, depth: 5, porch_width: 2, courses: 13 }
+  :townhouse => Design { width: 6, depth: 6, porch_width: 2, courses: 16 }
+  :tower     => Design { width: 6, depth: 5, porch_width: 2, courses: 19 }
+  :mansion   => Design { width: 9, depth: 6, porch_width: 2, courses: 20 }
+}
+
+pub fn design_for(job: Job) -> Design { style_for(job).design() }
 
 // The six walls, counterclockwise from the south-west corner.
 pub fn Design.outline(self) -> List<Wall> {

@@ -1,4 +1,4 @@
-// A building site, at any moment of printing a cottage.
+// The scene round a cottage, at any moment of printing it.
 import ./camera { Camera, Place }
 import ./fittings
 import ./gantry { Gantry }
@@ -6,19 +6,19 @@ import ./masonry
 import ./roof
 import ./scenery
 import ./sketch { Dot, Sketch }
-import ../rules/cottage { Cottage }
+import ../rules/cottage { Cottage, Style }
 import ../rules/jobs { Job }
 
 // The walls take this share of the time, and the roof takes the rest.
 const share_for_walls = 0.86
 
-table roof_color(job: Job) -> Str {
-  :shed or :orchard or :quarry  => "#6f9a78"
-  :lodge or :green or :vicarage => "#cf6b47"
-  :barn or :meadow or :farm     => "#b5483c"
-  :corner or :copse             => "#62799b"
-  :mill or :stones              => "#d3a552"
-  :manor or :folly              => "#c25a45"
+table roof_color(style: Style) -> Str {
+  :hut       => "#6f9a78"
+  :lodge     => "#cf6b47"
+  :barn      => "#b5483c"
+  :townhouse => "#62799b"
+  :tower     => "#d3a552"
+  :mansion   => "#c25a45"
 }
 
 // How many courses are down when `done` of the work is, which runs from 0 to 1.
@@ -41,7 +41,7 @@ pub fn draw(job: Job, built: Cottage, size: Dot, done: F64 = 1.0, middle: F64 = 
   if printer.opacity > 0.0 { printer.draw_in_front(edit sketch, nozzle(built, laid)) }
   if roofed > 0.0 {
     lift = if done >= 1.0 { 0.0 } else { 9.0 * (1.0 - roofed) * (1.0 - roofed) }
-    roof.draw(edit sketch, camera, built, roof_color(job), lift)
+    roof.draw(edit sketch, camera, built, roof_color(cottage.style_for(job)), lift)
   }
 
   sketch
