@@ -70,46 +70,12 @@ fn Design.course_moves(self, course: Int) -> List<Wall> {
 
 // The whole cottage is one path, with no reset between its courses, so the flaws pile up.
 fn Design.moves(self) -> List<Wall> {
-  claim shows_every_fault(result)
   claim result.size >= 18 and result[..18] == first_two_courses(self)
 
   var moves = @course_moves(0) + @course_moves(1)
   for course in 2..@courses { moves.append(@course_moves(course)) }
 
   moves
-}
-
-// A cottage begins with a short run that shows the gear and the skew, a long run of each motor,
-// and a short reversal of each.
-spec fn shows_every_fault(moves: [Wall]) -> Bool {
-  moves.size >= 10
-    and moves[1] == Wall(:north, 2)
-    and moves[4].heading == :west
-    and moves[4].squares > printer.safe_run
-    and moves[5].heading == :south
-    and moves[5].squares > printer.safe_run
-    and moves[6].heading == :east
-    and moves[7] == Wall(:west, 1)
-    and moves[8].heading == :north
-    and moves[9] == Wall(:south, 1)
-    and moves[0].heading == :east
-}
-
-proof fn only_right_dials_fit(moves: [Wall], faults: Faults, dials: Faults) {
-  require shows_every_fault(moves)
-  require every i in 0..10 {
-    printer.print(faults, moves)[i] == printer.print(dials, moves)[i]
-  }
-
-  claim dials == faults
-
-  prove not printer.is_reversal(moves[..1], moves[1])
-  prove printer.is_reversal(moves[..7], moves[7])
-  prove printer.is_reversal(moves[..9], moves[9])
-  prove dials.gearing == faults.gearing and dials.skew == faults.skew
-  prove dials.slack_across == faults.slack_across and dials.slack_along == faults.slack_along
-  prove dials.slip_across == faults.slip_across
-  prove dials.slip_along == faults.slip_along
 }
 
 spec fn first_two_courses(design: Design) -> [Wall] {
@@ -121,6 +87,7 @@ spec fn first_two_courses(design: Design) -> [Wall] {
     Wall(:north, depth - 2),
     Wall(:west, width),
     Wall(:south, depth),
+    // The second course overruns each corner, and comes back.
     Wall(:east, width - porch + 1),
     Wall(:west, 1),
     Wall(:north, 3),
@@ -136,6 +103,21 @@ spec fn first_two_courses(design: Design) -> [Wall] {
   ]
 }
 
+// The moves that give the dials away, by their places in `first_two_courses`. In the first course,
+// the porch's side is too short to slip and turns no motor back, so it shows the gear and the skew.
+const porch_side = 1
+
+// The north and west walls are long and turn back, so each mixes one motor's slack with its slip.
+const north_wall = 4
+const west_wall = 5
+
+// The second course parts those. Its overrun of each wall has only slip, and the wipe that comes
+// back has only slack.
+const north_overrun = 14
+const north_wipe = 15
+const west_overrun = 16
+const west_wipe = 17
+
 // Two wrong dials can cancel out at one corner, but not at all those of the first two courses.
 proof fn only_right_dials_meet_the_plan(
   design: Design,
@@ -146,29 +128,31 @@ proof fn only_right_dials_meet_the_plan(
 ) {
   require moves.size >= 18 and moves[..18] == first_two_courses(design)
   require flaws.size == moves.size and flaws == printer.print_corrected(faults, dials, moves)
-  require flaws[1] == Flaw {} and flaws[4].extra == 0 and flaws[5].extra == 0
-  require flaws[14].extra == flaws[15].extra and flaws[16].extra == flaws[17].extra
+  require flaws[porch_side] == Flaw {}
+  require flaws[north_wall].extra == 0 and flaws[west_wall].extra == 0
+  require flaws[north_overrun].extra == flaws[north_wipe].extra
+  require flaws[west_overrun].extra == flaws[west_wipe].extra
   claim dials == faults
 
-  prove not printer.is_reversal(moves[..1], moves[1])
-  prove printer.is_reversal(moves[..4], moves[4])
-  prove printer.is_reversal(moves[..5], moves[5])
-  prove not printer.is_reversal(moves[..14], moves[14])
-  prove printer.is_reversal(moves[..15], moves[15])
-  prove not printer.is_reversal(moves[..16], moves[16])
-  prove printer.is_reversal(moves[..17], moves[17])
+  prove not printer.is_reversal(moves[..porch_side], moves[porch_side])
+  prove printer.is_reversal(moves[..north_wall], moves[north_wall])
+  prove printer.is_reversal(moves[..west_wall], moves[west_wall])
+  prove not printer.is_reversal(moves[..north_overrun], moves[north_overrun])
+  prove printer.is_reversal(moves[..north_wipe], moves[north_wipe])
+  prove not printer.is_reversal(moves[..west_overrun], moves[west_overrun])
+  prove printer.is_reversal(moves[..west_wipe], moves[west_wipe])
   prove dials.gearing == faults.gearing and dials.skew == faults.skew
 
   (width, depth) = (design.width, design.depth)
   (slack_x, slack_y) =
     (faults.slack_across - dials.slack_across, faults.slack_along - dials.slack_along)
   (slip_x, slip_y) = (faults.slip_across - dials.slip_across, faults.slip_along - dials.slip_along)
-  prove flaws[4].extra == -slack_x - slip_x * (width - 4)
-  prove flaws[5].extra == -slack_y - slip_y * (depth - 4)
-  prove flaws[14].extra == -slip_x * (width - 3)
-  prove flaws[15].extra == -slack_x
-  prove flaws[16].extra == -slip_y * (depth - 3)
-  prove flaws[17].extra == -slack_y
+  prove flaws[north_wall].extra == -slack_x - slip_x * (width - 4)
+  prove flaws[west_wall].extra == -slack_y - slip_y * (depth - 4)
+  prove flaws[north_overrun].extra == -slip_x * (width - 3)
+  prove flaws[north_wipe].extra == -slack_x
+  prove flaws[west_overrun].extra == -slip_y * (depth - 3)
+  prove flaws[west_wipe].extra == -slack_y
   prove slip_x == 0 and slip_y == 0
 }
 
@@ -188,7 +172,10 @@ pub fn build(design: Design, faults: Faults, dials: Faults) -> Cottage {
   moves = design.moves()
   flaws = printer.print_corrected(faults, dials, moves)
   is_true = flaws.all(flaw => flaw == Flaw {})
-  proof if is_true { only_right_dials_fit(moves, faults, dials) }
+  proof if is_true {
+    only_right_dials_meet_the_plan(design, moves, faults, dials, flaws)
+  }
+
   spots = printer.corners(moves, flaws)
   built = Cottage { design, courses: into_courses(spots, design.courses), is_true }
   proof if built.is_on_plan() {
@@ -197,7 +184,7 @@ pub fn build(design: Design, faults: Faults, dials: Faults) -> Cottage {
       spots[i] == design.corners()[i] and spots[6 + 2 * i] == design.corners()[i]
     }
 
-    prove flaws[1] == Flaw {}
+    prove flaws[porch_side] == Flaw {}
     only_right_dials_meet_the_plan(design, moves, faults, dials, flaws)
   }
 
