@@ -8,6 +8,7 @@ import ./selection { Tab }
 import ./tab_row { TabRow }
 import ./will_test { WillTest }
 import ../rules/evidence { Survey }
+import ../rules/kit
 import ../rules/route { Route }
 import ../rules/shapes { Shape }
 import ../rules/visit { Visit }
@@ -37,7 +38,7 @@ pub view Bench(
 
   fn load(shape: Shape) {
     var route = @draft
-    @history.change(edit route, it => it = visit.job.lay(shape))
+    @history.change(edit route, it => it = kit.lay(visit.job, shape))
     @draft = route
     open(:draft)
   }
@@ -87,11 +88,11 @@ pub view Bench(
     </tabs.Panel>
     <div class="toolbar kit" role="group" aria-label="Built-in shapes">
       <span class="muted">"Built-in shapes"</span>
-      for shape in visit.job.kit() {
+      for shape in kit.shapes_for(visit.job) {
         <button class="small" aria-label={shape.title} on.click={load(shape)}>
           <ShapeIcon shape={shape}/>
           {shape.title}
-          <span class="muted">"{walls.length(visit.job.plan(shape))}"</span>
+          <span class="muted">"{walls.length(kit.plan(visit.job, shape))}"</span>
         </button>
       }
     </div>

@@ -3,7 +3,7 @@ import ./helpers {
   draw, folly_path, open_job, print_path, readings, saved, set_dials, severe_faults,
 }
 import ../rules/faults { Faults }
-import ../rules/jobs { Job }
+import ../rules/lineup
 
 with test_tabs
 
@@ -58,7 +58,7 @@ test "in a new game, the lodge can be played to three stars by its readings alon
 
 test "so it can with every printer that the lodge may have" {
   set_time_limit(120s)
-  play_lodge_by_its_readings(open_job(:lodge, each(Job.lodge.printers())))
+  play_lodge_by_its_readings(open_job(:lodge, each(lineup.printers_for(:lodge))))
 }
 
 test "a dial that no test has measured is called a guess, and is the only one blamed" {

@@ -2,6 +2,7 @@
 import ../rules/evidence { Doubt, Evidence }
 import ../rules/faults { Fault }
 import ../rules/jobs { Job }
+import ../rules/kit
 import ../rules/progress { Star }
 import ../rules/route { Route }
 import ../rules/shapes { shape_for }
@@ -81,7 +82,7 @@ pub fn advice(visit: Visit, known: Evidence, doubt: Doubt?) -> Text {
 fn remedy(visit: Visit, fault: Fault) -> Text {
   shape = shape_for(fault)
   if visit.concrete == 0 { return "there’s no concrete left" }
-  if visit.concrete < walls.length(visit.job.plan(shape)) {
+  if visit.concrete < walls.length(kit.plan(visit.job, shape)) {
     return "you can’t afford its built-in shape"
   }
 

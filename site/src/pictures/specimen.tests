@@ -1,5 +1,6 @@
 import ./sketch { Mark, tag_size }
 import ../rules/jobs
+import ../rules/kit
 import ../rules/route { Route }
 import ../rules/shapes { Shape }
 import ../rules/sites
@@ -230,8 +231,8 @@ test "at a call-out, even a bare letter on a built-in shape is clear of the conc
   faults: Faults,
 ) {
   (job, room) = (each(jobs.call_outs), each(size, phone))
-  for shape in job.kit() {
-    route = job.lay(shape)
+  for shape in kit.shapes_for(job) {
+    route = kit.lay(job, shape)
     survey = Survey { walls: route.walls(), flaws: printer.print(faults, route.walls()) }
     picture = draw(room, route.start, survey, faults, 1.0, site: job.site())
     for wall in 0..survey.walls.size { expect is_plain(picture, wall) }

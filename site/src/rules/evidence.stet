@@ -1,6 +1,8 @@
 // What can be worked out from the tests alone, without looking inside the printer.
 import ./faults { Fault, Faults }
 import ./jobs { Job }
+import ./kit
+import ./lineup
 import ./printer { Flaw }
 import ./shapes { shape_for }
 import ./visit { Visit }
@@ -53,10 +55,10 @@ spec fn is_settled(job: Job, done: [Survey], fault: Fault) -> Bool {
 
 // Every printer that could have laid these tests, once each.
 pub fn fitting_printers(job: Job, done: [Survey]) -> List<Faults> {
-  claim result == job.printers().filter(faults => could_be(job, done, faults))
+  claim result == lineup.printers_for(job).filter(faults => could_be(job, done, faults))
   claim every faults: Faults { result.has(faults) == could_be(job, done, faults) }
 
-  printers = job.printers()
+  printers = lineup.printers_for(job)
   proof filter_same(
     printers,
     faults => done.all(survey => survey.fits(faults)),
@@ -67,7 +69,8 @@ pub fn fitting_printers(job: Job, done: [Survey]) -> List<Faults> {
 }
 
 pub fn weigh(job: Job, done: [Survey]) -> Evidence {
-  claim result.printer_count == job.printers().count(faults => could_be(job, done, faults))
+  claim result.printer_count
+    == lineup.printers_for(job).count(faults => could_be(job, done, faults))
   claim (result.printer_count == 1) == leave_no_doubt(job, done)
   claim every fault: Fault {
     result.settled.has(fault) == (job.suspects(fault) and is_settled(job, done, fault))
@@ -174,8 +177,8 @@ pub proof fn advised_shape_settles(
 ) {
   require doubt(job, done, weigh(job, done), dials) == some(:unsettled(fault))
   require could_be(job, done, one) and could_be(job, done, other)
-  require printer.print(one, job.plan(shape_for(fault)))
-    == printer.print(other, job.plan(shape_for(fault)))
+  require printer.print(one, kit.plan(job, shape_for(fault)))
+    == printer.print(other, kit.plan(job, shape_for(fault)))
   claim one.size(fault) == other.size(fault)
 
   // The advice takes the faults in an order, and each shape leans on those that come before.
@@ -201,7 +204,7 @@ proof fn settles_in_turn(job: Job, fault: Fault, one: Faults, other: Faults) {
   }
 
   require job.covers(one) and job.covers(other)
-  require printer.print(one, job.plan(shape_for(fault)))
-    == printer.print(other, job.plan(shape_for(fault)))
+  require printer.print(one, kit.plan(job, shape_for(fault)))
+    == printer.print(other, kit.plan(job, shape_for(fault)))
   claim one.size(fault) == other.size(fault)
 }

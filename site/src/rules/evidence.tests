@@ -26,10 +26,10 @@ test "dials are beyond doubt only if they're right" (job: Job, seed: u16, plans:
   // The manor has too many printers to try every one as the dials.
   if job == :manor { return }
 
-  faults = job.pick_printer(seed)
+  faults = lineup.pick_printer(job, seed)
   done = plans.map(walls => Survey { walls, flaws: printer.print(faults, walls) })
   known = weigh(job, done)
-  trusted = job.printers().filter(dials => doubt(job, done, known, dials) is none)
+  trusted = lineup.printers_for(job).filter(dials => doubt(job, done, known, dials) is none)
   expect trusted.is_empty() == (known.printer_count > 1)
   expect trusted.all(dials => dials == faults)
 }

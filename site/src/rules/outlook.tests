@@ -1,5 +1,6 @@
 import ./evidence { Survey }
 import ./jobs { Job }
+import ./lineup
 
 fn survey(faults: Faults, walls: [Wall]) -> Survey {
   Survey { walls, flaws: printer.print(faults, walls) }
@@ -35,7 +36,7 @@ test "a wall is a repeat only if its motor turned back the same way" {
 // Prints the walls on each printer that the player might have, and looks at the badges.
 fn newly_tested_by_all(job: Job, done: [Survey], walls: [Wall]) -> List<Fault> {
   before = evidence.weigh(job, done).settled
-  afterward = job.printers()
+  afterward = lineup.printers_for(job)
     .filter(faults => done.all(test => test.fits(faults)))
     .map(faults => evidence.weigh(job, done + [survey(faults, walls)]).settled)
   job.suspect_list().filter(dial => not before.has(dial) and afterward.all(it => it.has(dial)))
@@ -50,7 +51,7 @@ test "the dials named are those that get a badge with every printer that fits" (
 
   // These have every suspect between them, and few enough printers to try each.
   job = each(Job.shed, Job.barn, Job.corner, Job.meadow, Job.orchard)
-  done = [survey(job.pick_printer(seed), earlier[..min(earlier.size, seed % 3)])]
+  done = [survey(lineup.pick_printer(job, seed), earlier[..min(earlier.size, seed % 3)])]
   expect named(job, done, walls) == newly_tested_by_all(job, done, walls)
 }
 
@@ -61,7 +62,7 @@ test "at any job, a dial that's named is tested once the path is printed" (
   walls: List<Wall>,
 ) {
   set_time_limit(120s)
-  faults = job.pick_printer(seed)
+  faults = lineup.pick_printer(job, seed)
   done = [survey(faults, [earlier])]
   after = evidence.weigh(job, done + [survey(faults, walls)])
   expect named(job, done, walls).all(dial => after.settled.has(dial))

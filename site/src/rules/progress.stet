@@ -3,6 +3,7 @@ import json { Json }
 import ./evidence
 import ./faults { Fault, Faults }
 import ./jobs { Job }
+import ./lineup
 import ./route { Route }
 import ./visit { Visit, carries_on }
 
@@ -107,7 +108,7 @@ pub fn Progress.start(edit self, job: Job, seen: Visit?, seed: Int) -> Bool {
   claim if result { @visit(job) is some(visit) and visit.is_untouched() } else { self == old self }
 
   if @visit(job) != seen { return false }
-  @visits[job] = Visit(job, job.pick_printer(seed))
+  @visits[job] = Visit(job, lineup.pick_printer(job, seed))
   true
 }
 

@@ -1,5 +1,6 @@
 import ./faults { Faults }
 import ./helpers { small_loop }
+import ./kit
 import ./walls { Wall }
 
 // Plays the shed, whose par is one small loop, and prints a cottage for each guess.
@@ -69,8 +70,8 @@ test "a job that hasn't been started can't be tested, dialed or built" {
 fn game_in_progress() -> Progress {
   var progress = Progress()
   for job in Job.all {
-    var visit = Visit(job, job.pick_printer(1))
-    route = if job.is_call_out() { job.lay(job.kit()[0]) } else { small_loop() }
+    var visit = Visit(job, lineup.pick_printer(job, 1))
+    route = if job.is_call_out() { kit.lay(job, kit.shapes_for(job)[0]) } else { small_loop() }
     if not visit.buy_test(route) { panic("the test was refused") }
     progress.visits[job] = visit
     progress.best[job] = 1 + Int(job) % 3

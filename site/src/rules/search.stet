@@ -2,6 +2,7 @@
 // never runs this: it's the check that par is the least.
 import ./faults { Faults }
 import ./jobs { Job }
+import ./lineup
 import ./printer { Flaw }
 import ./route { Peg, Route }
 import ./sites { Site }
@@ -28,7 +29,7 @@ pub fn all_leave_doubt(job: Job, site: Site, most: Int) -> Bool {
     }
   }
 
-  var hints = Hints { printers: job.printers(), twins: [] }
+  var hints = Hints { printers: lineup.printers_for(job), twins: [] }
   all_confuse(job, site.obstacles.keys(), most, Route(site.stake), edit hints)
 }
 

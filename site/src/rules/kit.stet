@@ -1,0 +1,100 @@
+// Each job's kit of built-in shapes, and how they're laid on its bed.
+import ./faults { Fault, Faults }
+import ./jobs { Job }
+import ./printer
+import ./route { Route }
+import ./shapes { Shape, shape_for }
+import ./walls { Wall }
+
+// Whether the job's kit of test shapes includes this one.
+pub fn offers(job: Job, shape: Shape) -> Bool {
+  Fault.all.any(fault => job.suspects(fault) and shape_for(fault) == shape)
+}
+
+pub fn shapes_for(job: Job) -> List<Shape> { Shape.all.filter(shape => offers(job, shape)) }
+
+// The way from the stake to a place where a built-in shape fits.
+table lead_in(job: Job, shape: Shape) -> List<Wall> {
+  :orchard  | :hairpin or :long_wall                => [Wall(:south, 2)]
+  :orchard  | :set_square                           => [Wall(:west, 2), Wall(:south, 2)]
+  :meadow   | :arch                                 => [Wall(:west, 3)]
+  :meadow   | :tall_wall                            => [Wall(:south, 2), Wall(:west, 3)]
+  :green    | :long_wall                            => [Wall(:west, 2), Wall(:south, 2)]
+  :quarry   | :long_wall                            => [Wall(:west, 1), Wall(:north, 4)]
+  :quarry   | :tall_wall                            => [Wall(:south, 3), Wall(:east, 4)]
+  :farm     | :arch                                 => [Wall(:west, 3), Wall(:north, 1), Wall(:west, 2)]
+  :farm     | :long_wall                            => [Wall(:west, 3), Wall(:north, 3)]
+  :copse    | :set_square                           => [Wall(:west, 1), Wall(:south, 2)]
+  :copse    | :long_wall                            => [Wall(:west, 5), Wall(:north, 2)]
+  :copse    | :tall_wall                            => [Wall(:south, 3), Wall(:west, 1)]
+  :stones   | :long_wall                            => [Wall(:west, 1), Wall(:south, 3)]
+  :stones   | :tall_wall                            => [Wall(:east, 1), Wall(:south, 1), Wall(:east, 1)]
+  :vicarage | :hairpin or :set_square or :long_wall => [Wall(:south, 1)]
+  :vicarage | :arch                                 => [Wall(:west, 2)]
+  :vicarage | :tall_wall                            => [Wall(:south, 3), Wall(:west, 2)]
+  :folly    | :hairpin                              => [Wall(:north, 2)]
+  :folly    | :arch                                 => [Wall(:south, 3), Wall(:east, 2)]
+  :folly    | :set_square                           => [Wall(:south, 4)]
+  :folly    | :long_wall                            => [Wall(:west, 2), Wall(:north, 2)]
+  :folly    | :tall_wall                            => [Wall(:south, 2), Wall(:west, 2)]
+  _         | _                                     => []
+}
+
+// All the walls that a built-in shape has at this job, and is charged for.
+pub fn plan(job: Job, shape: Shape) -> List<Wall> { lead_in(job, shape) + shape.walls() }
+
+// A built-in shape as it's laid on this job's bed.
+pub fn lay(job: Job, shape: Shape) -> Route {
+  site = job.site() else return Route.centered(plan(job, shape))
+  Route.from_walls(site.stake, plan(job, shape))
+}
+
+// A proof can't follow loops as long as these, so the build tries each shape at each job, and
+// keeps a record of those that pass.
+type WellLaid { job: Job, shape: Shape }
+  claim @job.admits(lay(@job, @shape)) and lay(@job, @shape).walls() == plan(@job, @shape)
+
+fn try_laying(job: Job, shape: Shape) -> WellLaid? {
+  route = lay(job, shape)
+  if job.admits(route) and route.walls() == plan(job, shape) {
+    WellLaid { job, shape }
+  } else {
+    none
+  }
+}
+
+const well_laid: List<WellLaid> =
+  Job.all.flat_map(job => shapes_for(job).filter_map(shape => try_laying(job, shape)))
+
+// A built-in shape is laid whole and unturned after its lead-in, and the ground never refuses it.
+pub proof fn lays_the_plan(job: Job, shape: Shape) {
+  require offers(job, shape)
+  claim job.admits(lay(job, shape))
+  claim lay(job, shape).walls() == lead_in(job, shape) + shape.walls()
+  claim job.is_call_out() or lay(job, shape).walls() == shape.walls()
+
+  if well_laid.first_where(it => it.job == job and it.shape == shape) is some(record) {
+    was_well_laid(record, job, shape)
+  }
+}
+
+proof fn was_well_laid(record: WellLaid, job: Job, shape: Shape) {
+  require record.job == job and record.shape == shape
+  claim job.admits(lay(job, shape)) and lay(job, shape).walls() == plan(job, shape)
+}
+
+// The program combines only faults that its built-in shapes can tell apart. If two of a job's
+// printers lay every shape in its kit alike, they're the same printer.
+pub proof fn kit_tells_apart(job: Job, one: Faults, other: Faults) {
+  require job.covers(one) and job.covers(other)
+  require every shape in shapes_for(job) {
+    printer.print(one, plan(job, shape)) == printer.print(other, plan(job, shape))
+  }
+
+  claim one == other
+}
+
+// There's always enough concrete to print the whole kit.
+claim every job: Job {
+  shapes_for(job).sum(shape => walls.length(plan(job, shape))) <= job.budget
+}
