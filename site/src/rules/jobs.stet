@@ -1,8 +1,21 @@
 // The six jobs in the lane and the call-outs, and the faults that each one's printer may have.
+//
+// A new job needs all of these. The compiler asks for those that are marked with a *.
+//
+// - Here, a row in `Job`, its suspects in `Job.suspects`, and a row in `Job.site`* and
+//   `Job.paths`*.
+// - At a call-out, its map, lead-ins and expert's path, which go together in sites.stet.
+// - A style in `cottage.style_for`*.
+// - A story in page/words.stet*, and `sample_faults` in page/lane.stet*.
+// - Its count of printers in lineup.tests, and in the lane a `lane_path` in par.tests. The tests
+//   and README.md also say how many jobs there are.
+// - A run of `stet accept`, since jobs are saved by name.
+//
+// `stet prove` then checks its kit, its budget and its expert's path, and par.tests checks its par.
 import json { Json }
 import ./faults { Fault, Faults }
 import ./route { Route }
-import ./sites { Site }
+import ./sites { Paths, Site }
 
 // `budget` is the concrete for tests, and `par` is what an expert needs. Both are in squares.
 pub table Job | title: Str            | fault_count: Int | budget: Int | par: Int {
@@ -58,6 +71,19 @@ pub table Job.site(self) -> Site? {
   :stones   => sites.stones
   :vicarage => sites.vicarage
   :folly    => sites.folly
+}
+
+pub table Job.paths(self) -> Paths? {
+  :shed or :lodge or :barn or :corner or :mill or :manor => none
+  :orchard  => sites.orchard_paths
+  :meadow   => sites.meadow_paths
+  :green    => sites.green_paths
+  :quarry   => sites.quarry_paths
+  :farm     => sites.farm_paths
+  :copse    => sites.copse_paths
+  :stones   => sites.stones_paths
+  :vicarage => sites.vicarage_paths
+  :folly    => sites.folly_paths
 }
 
 pub fn Job.is_call_out(self) -> Bool { @site() is not none }

@@ -13,32 +13,7 @@ pub fn offers(job: Job, shape: Shape) -> Bool {
 
 pub fn shapes_for(job: Job) -> List<Shape> { Shape.all.filter(shape => offers(job, shape)) }
 
-// The way from the stake to a place where a built-in shape fits.
-table lead_in(job: Job, shape: Shape) -> List<Wall> {
-  :orchard  | :hairpin or :long_wall                => [Wall(:south, 2)]
-  :orchard  | :set_square                           => [Wall(:west, 2), Wall(:south, 2)]
-  :meadow   | :arch                                 => [Wall(:west, 3)]
-  :meadow   | :tall_wall                            => [Wall(:south, 2), Wall(:west, 3)]
-  :green    | :long_wall                            => [Wall(:west, 2), Wall(:south, 2)]
-  :quarry   | :long_wall                            => [Wall(:west, 1), Wall(:north, 4)]
-  :quarry   | :tall_wall                            => [Wall(:south, 3), Wall(:east, 4)]
-  :farm     | :arch                                 => [Wall(:west, 3), Wall(:north, 1), Wall(:west, 2)]
-  :farm     | :long_wall                            => [Wall(:west, 3), Wall(:north, 3)]
-  :copse    | :set_square                           => [Wall(:west, 1), Wall(:south, 2)]
-  :copse    | :long_wall                            => [Wall(:west, 5), Wall(:north, 2)]
-  :copse    | :tall_wall                            => [Wall(:south, 3), Wall(:west, 1)]
-  :stones   | :long_wall                            => [Wall(:west, 1), Wall(:south, 3)]
-  :stones   | :tall_wall                            => [Wall(:east, 1), Wall(:south, 1), Wall(:east, 1)]
-  :vicarage | :hairpin or :set_square or :long_wall => [Wall(:south, 1)]
-  :vicarage | :arch                                 => [Wall(:west, 2)]
-  :vicarage | :tall_wall                            => [Wall(:south, 3), Wall(:west, 2)]
-  :folly    | :hairpin                              => [Wall(:north, 2)]
-  :folly    | :arch                                 => [Wall(:south, 3), Wall(:east, 2)]
-  :folly    | :set_square                           => [Wall(:south, 4)]
-  :folly    | :long_wall                            => [Wall(:west, 2), Wall(:north, 2)]
-  :folly    | :tall_wall                            => [Wall(:south, 2), Wall(:west, 2)]
-  _         | _                                     => []
-}
+fn lead_in(job: Job, shape: Shape) -> List<Wall> { job.paths()?.lead_in(shape) else [] }
 
 // All the walls that a built-in shape has at this job, and is charged for.
 pub fn plan(job: Job, shape: Shape) -> List<Wall> { lead_in(job, shape) + shape.walls() }
@@ -92,6 +67,8 @@ pub proof fn kit_tells_apart(job: Job, one: Faults, other: Faults) {
   }
 
   claim one == other
+
+  prove one == other by { cases job }
 }
 
 // There's always enough concrete to print the whole kit.

@@ -9,19 +9,8 @@ import ./route { Route }
 import ./visit { Visit }
 import ./walls { Wall }
 
-// One such path for each call-out. It's private, since it would give the puzzle away.
-table expert_plan(job: Job) -> List<Wall> {
-  :shed or :lodge or :barn or :corner or :mill or :manor => []
-  :orchard  => [Wall(:south, 2), Wall(:east, 5), Wall(:south, 1), Wall(:west, 1)]
-  :meadow   => [Wall(:east, 1), Wall(:south, 1), Wall(:west, 1), Wall(:north, 5), Wall(:west, 1), Wall(:south, 1)]
-  :green    => [Wall(:west, 2), Wall(:north, 2), Wall(:east, 5), Wall(:south, 1), Wall(:west, 1)]
-  :quarry   => [Wall(:east, 5), Wall(:south, 1), Wall(:west, 1), Wall(:north, 5)]
-  :farm     => [Wall(:west, 2), Wall(:south, 1), Wall(:west, 1), Wall(:north, 4), Wall(:east, 5)]
-  :copse    => [Wall(:west, 6), Wall(:south, 2), Wall(:east, 1), Wall(:north, 5)]
-  :stones   => [Wall(:east, 5), Wall(:south, 1), Wall(:east, 1), Wall(:north, 5), Wall(:east, 1), Wall(:south, 1), Wall(:west, 1)]
-  :vicarage => [Wall(:south, 1), Wall(:east, 8), Wall(:north, 1), Wall(:west, 1), Wall(:south, 5)]
-  :folly    => [Wall(:south, 2), Wall(:west, 2), Wall(:north, 6), Wall(:east, 5), Wall(:south, 2), Wall(:west, 1)]
-}
+// One such path for each call-out.
+fn expert_plan(job: Job) -> List<Wall> { job.paths()?.expert_plan() else [] }
 
 // It's drawn a square at a time, as a player would draw it.
 fn expert_route(job: Job) -> Route? {
@@ -136,4 +125,6 @@ proof fn plan_tells_apart(job: Job, one: Faults, other: Faults) {
     prove one.slack_across == other.slack_across and one.slack_along == other.slack_along
     prove one.slip_across == other.slip_across and one.slip_along == other.slip_along
   }
+
+  prove one == other by { cases job }
 }

@@ -1,4 +1,4 @@
-import ./walls { Heading, Wall }
+import ./walls { Heading }
 
 test "the first site is the one that the owner drew" {
   marks = List.filled_by(9, down => {
