@@ -4,6 +4,7 @@ import ./jobs { Job }
 import ./printer
 import ./route { Route }
 import ./shapes { Shape, shape_for }
+import ./trials
 import ./walls { Wall }
 
 // Whether the job's kit of test shapes includes this one.
@@ -24,22 +25,11 @@ pub fn lay(job: Job, shape: Shape) -> Route {
   Route.from_walls(site.stake, plan(job, shape))
 }
 
-// A proof can't follow loops as long as these, so the build tries each shape at each job, and
-// keeps a record of those that pass.
-type WellLaid { job: Job, shape: Shape }
-  claim @job.admits(lay(@job, @shape)) and lay(@job, @shape).walls() == plan(@job, @shape)
-
-fn try_laying(job: Job, shape: Shape) -> WellLaid? {
-  route = lay(job, shape)
-  if job.admits(route) and route.walls() == plan(job, shape) {
-    WellLaid { job, shape }
-  } else {
-    none
-  }
+// The build runs this, in trials.stet.
+pub fn is_well_laid(job: Job) -> Bool {
+  shapes_for(job)
+    .all(shape => job.admits(lay(job, shape)) and lay(job, shape).walls() == plan(job, shape))
 }
-
-const well_laid: List<WellLaid> =
-  Job.all.flat_map(job => shapes_for(job).filter_map(shape => try_laying(job, shape)))
 
 // A built-in shape is laid whole and unturned after its lead-in, and the ground never refuses it.
 pub proof fn lays_the_plan(job: Job, shape: Shape) {
@@ -48,14 +38,7 @@ pub proof fn lays_the_plan(job: Job, shape: Shape) {
   claim lay(job, shape).walls() == lead_in(job, shape) + shape.walls()
   claim job.is_call_out() or lay(job, shape).walls() == shape.walls()
 
-  if well_laid.first_where(it => it.job == job and it.shape == shape) is some(record) {
-    was_well_laid(record, job, shape)
-  }
-}
-
-proof fn was_well_laid(record: WellLaid, job: Job, shape: Shape) {
-  require record.job == job and record.shape == shape
-  claim job.admits(lay(job, shape)) and lay(job, shape).walls() == plan(job, shape)
+  trials.every_job_passes(job)
 }
 
 // The program combines only faults that its built-in shapes can tell apart. If two of a job's

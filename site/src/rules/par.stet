@@ -6,6 +6,7 @@ import ./printer
 import ./progress
 import ./search
 import ./route { Route }
+import ./trials
 import ./visit { Visit }
 import ./walls { Wall }
 
@@ -60,7 +61,7 @@ pub proof fn par_can_be_met(job: Job) {
   claim expert_route(job) is some(route) and meets_par(job, route)
   claim 1 <= job.par <= job.budget
 
-  if well_drawn.first_where(it => it.job == job) is some(record) { was_well_drawn(record, job) }
+  trials.every_job_passes(job)
   if expert_route(job) is some(route) { expert_tells_apart(job, route) }
 }
 
@@ -74,24 +75,10 @@ pub proof fn par_earns_its_star(visit: Visit, route: Route) {
   }
 }
 
-// The build draws each expert's path, and keeps a record of those that fit their sites.
-type WellDrawn { job: Job }
-  claim has_expert_route(@job)
-
-fn has_expert_route(job: Job) -> Bool {
+// The build runs this, in trials.stet.
+pub fn has_expert_route(job: Job) -> Bool {
   route = expert_route(job) else return false
   job.admits(route) and route.length() == job.par and route.walls() == expert_plan(job)
-}
-
-fn try_drawing(job: Job) -> WellDrawn? {
-  if has_expert_route(job) { WellDrawn { job } } else { none }
-}
-
-const well_drawn: List<WellDrawn> = Job.all.filter_map(try_drawing)
-
-proof fn was_well_drawn(record: WellDrawn, job: Job) {
-  require record.job == job
-  claim has_expert_route(job)
 }
 
 proof fn expert_tells_apart(job: Job, route: Route) {
