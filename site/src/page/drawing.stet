@@ -2,6 +2,7 @@
 import icons { Icon }
 import extra/undo
 import widgets/shortcuts { Command }
+import ./held_keys
 import ./picture { Picture }
 import ./words
 import ../pictures/bed { Frame }
@@ -89,9 +90,7 @@ pub view Drawing(
 
   fn press(event: KeyEvent) {
     key = @listener.press(event, commands) else return
-
-    // A held key goes on drawing, but only a fresh press may pay.
-    if key != :print or not event.repeat { run(key) }
+    if key != :print or held_keys.may_pay(event) { run(key) }
   }
 
   fn run(key: Key) {

@@ -1,5 +1,7 @@
-// A key that's held goes on repeating when the focus moves, and the browser would let it work
-// whichever control it landed on.
+// A held key never pays for anything. It goes on repeating when the focus moves, and the browser
+// would let it work whichever control it landed on. The rule has two halves: `ignore_stray_repeats`
+// for the browser's own controls, and `may_pay` for the bed, whose keys are handled in
+// drawing.stet.
 import browser
 
 var pressed_on: Element? = none
@@ -16,3 +18,7 @@ fn hear(event: KeyboardEvent) {
   if @pressed_on == target or event.key == "Tab" { return }
   if target.matches("input, button:not([role=tab])") { event.prevent_default() }
 }
+
+// A handler of ours hears every repeat, even one that's ignored above. So it asks this before it
+// spends anything.
+pub fn may_pay(event: KeyEvent) -> Bool { not event.repeat }

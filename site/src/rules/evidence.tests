@@ -23,9 +23,6 @@ test "two faults on one wall hide each other, until another test parts them" {
 }
 
 test "dials are beyond doubt only if they're right" (job: Job, seed: u16, plans: List<List<Wall>>) {
-  // The manor has too many printers to try every one as the dials.
-  if job == :manor { return }
-
   faults = lineup.pick_printer(job, seed)
   done = plans.map(walls => Survey { walls, flaws: printer.print(faults, walls) })
   known = weigh(job, done)

@@ -6,8 +6,6 @@ import ./jobs { Job }
 import ./printer { Flaw }
 import ./route { Route }
 
-pub type Refusal = nothing_drawn | too_long | off_site | finished
-
 // `faults` is private, so the page learns about it only from a paid test or a printed cottage.
 // `attempts` has the dials that each cottage was printed with.
 pub type Visit {
@@ -61,14 +59,6 @@ pub fn Visit.spent(self) -> Int {
   @job.budget - @concrete
 }
 
-pub fn Visit.refusal(self, route: Route) -> Refusal? {
-  if @is_finished() { return :finished }
-  if route.length() == 0 { return :nothing_drawn }
-  if route.length() > @concrete { return :too_long }
-  if not @job.admits(route) { return :off_site }
-  none
-}
-
 // Charges for a test. Only after that can `flaws` say how it printed.
 pub fn Visit.buy_test(edit self, route: Route) -> Bool {
   claim result
@@ -80,7 +70,8 @@ pub fn Visit.buy_test(edit self, route: Route) -> Bool {
 
   claim @faults == old @faults and @dials == old @dials and @attempts == old @attempts
 
-  if @refusal(route) is not none { return false }
+  if @is_finished() or not 1 <= route.length() <= @concrete { return false }
+  if not @job.admits(route) { return false }
   @concrete -= route.length()
   @tests.push(route)
   true
