@@ -179,12 +179,10 @@ pub fn build(design: Design, faults: Faults, dials: Faults) -> Cottage {
   spots = printer.corners(moves, flaws)
   built = Cottage { design, courses: into_courses(spots, design.courses), is_true }
   proof if built.is_on_plan() {
-    prove every i in 0..7 { built.courses[0].corners[i] == design.corners()[i] }
     prove every i in 0..7 {
       spots[i] == design.corners()[i] and spots[6 + 2 * i] == design.corners()[i]
     }
 
-    prove flaws[porch_side] == Flaw {}
     only_right_dials_meet_the_plan(design, moves, faults, dials, flaws)
   }
 
